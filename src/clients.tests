@@ -1,0 +1,15 @@
+// The people who call the server in its scenario tests.
+import server/scenarios { TestClient, anonymous, as_user }
+
+pub const owner_settings: List<Text> = ["OWNER_NAME=olive", "OWNER_PASSWORD=olive password"]
+
+pub fn sign_up(name: Str) -> TestClient {
+  as_user(name).with_login(anonymous().post("/join", "name={name}&password={name}+password", :form))
+}
+
+pub fn log_in(name: Str) -> TestClient {
+  as_user(name)
+    .with_login(anonymous().post("/login", "name={name}&password={name}+password", :form))
+}
+
+pub fn log_in_as_owner() -> TestClient { log_in("olive") }

@@ -1,0 +1,55 @@
+// These tests run the real server on a simulated network, disk and clock.
+import server/access_test { Customer }
+import server/request_search
+import server/scenarios { anonymous, day, kill, start, wait }
+import ./clients { log_in, log_in_as_owner, owner_settings, sign_up }
+
+with scenarios
+
+fn with_server(scenario: fn()) { scenarios.run(main, settings: owner_settings, scenario) }
+
+test "staff add a tag once, and it survives a crash" {
+  with_server(() => {
+    (olive, ann) = (log_in_as_owner(), sign_up("ann"))
+    expect olive.post("/tags", `{"name":"billing"}`).status() == 201
+    expect olive.post("/tags", `{"name":"billing"}`).text_at("error") == "tag_exists"
+    expect olive.post("/tags", `{"name":"and"}`).status() == 400
+    expect ann.post("/tags", `{"name":"mine"}`).status() == 403
+    expect anonymous().get("/tags").status() == 401
+
+    kill()
+    start([])
+    expect ann.get("/tags").body == `{"active":["billing"],"retired":[]}`
+  })
+}
+
+test "an old session needs the password to delete the account" {
+  with_server(() => {
+    ann = sign_up("ann")
+    wait(day)
+    expect ann.delete("/me").status() == 403
+    expect ann.call("DELETE", "/me", `{"password":"ann password"}`).status() == 204
+  })
+}
+
+// A customer is one reader. The two tests below find each route by themselves.
+fn set_up_customer(name: Str) -> Customer {
+  (reader, spare, olive) = (sign_up(name), log_in(name), log_in_as_owner())
+  Customer {
+    people: [reader],
+    staff: [olive],
+    staff_only: ["POST /tags"],
+    leavers: [(spare, spare.new_request("POST", "/logout", ""))],
+  }
+}
+
+test "each route keeps readers apart" {
+  set_time_limit(5m)
+  access_test.run(with_server, set_up_customer, [:shared("/tags")])
+}
+
+// This sends thousands of generated requests, and fails if one breaks a rule in state.stet, causes
+// a panic or gets a 500.
+test "no sequence of requests breaks a rule" (seed: request_search.Seed) {
+  request_search.run(with_server, seed, set_up_customer)
+}
