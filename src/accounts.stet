@@ -1,12 +1,18 @@
-// Signing up, logging in and leaving.
+// Signing up, logging in, leaving, and the roles that an owner gives out.
+import error
+import json { Json }
 import server/account
 import server/http { Anyone, NoLimit, Request, Response, SignedIn }
 import server/members
 import server/verbs { Verbs }
+import ./access { Owner, Role }
+import ./paging { Page, Wanted }
 import ./state { database }
 
 pub fn add_routes(edit router: http.Router<Text>) {
   router.write("POST /logout", log_out)
+  router.read("GET /members", list_members)
+  router.write("PUT /members/:id/role", set_role)
 
   // These hash a password, so they get a longer time limit.
   router.with(members.slow, group => {
@@ -33,4 +39,30 @@ fn log_out(caller: SignedIn<Text>, request: Request) -> Response {
 fn leave(caller: SignedIn<Text>, request: Request) -> Response {
   password = account.password_if_sent(request)
   members.delete_account(request, caller, password, database, password_grace: 600s)
+}
+
+data MemberView is Json { id: Text, name: Text, role: Role }
+
+fn view(member: members.Member) -> MemberView {
+  MemberView { id: member.id, name: member.name, role: access.role_of(member.role) }
+}
+
+fn list_members(_: Owner, wanted: Wanted) -> Page<MemberView> {
+  page = database.members().list(wanted.from, wanted.limit)
+  Page { items: page.items.map(view), next: page.next }
+}
+
+data NewRole is Json { role: Role }
+
+fn set_role(owner: Owner, request: Request, id: Str, new: NewRole) -> Response {
+  database.write(request, owner.caller, (_, tx) => {
+    // So that the last owner can't step down by mistake.
+    if id == tx.user_id {
+      fail error.conflict("you can't change your own role", code: "own_role")
+    }
+
+    members.set_role(edit tx, id, new.role.rank, members.allowed_by_app(), database)
+    tx.withhold_stored_responses(id)
+    http.json_of(200, view(error.found(tx.members.get(id))))
+  })
 }

@@ -13,3 +13,15 @@ pub fn log_in(name: Str) -> TestClient {
 }
 
 pub fn log_in_as_owner() -> TestClient { log_in("olive") }
+
+// The path at which an owner sets this member's role.
+pub fn role_path(name: Str) -> Text {
+  everyone = log_in_as_owner().get("/members")
+  for i in 0..everyone.int_at("items.size") {
+    if everyone.text_at("items.{i}.name") == name {
+      return "/members/{everyone.text_at("items.{i}.id")}/role"
+    }
+  }
+
+  panic("nobody has that name")
+}

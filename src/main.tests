@@ -2,7 +2,7 @@
 import server/access_test { Customer }
 import server/request_search
 import server/scenarios { anonymous, day, kill, start, wait }
-import ./clients { log_in, log_in_as_owner, owner_settings, sign_up }
+import ./clients { log_in, log_in_as_owner, owner_settings, role_path, sign_up }
 
 with scenarios
 
@@ -23,6 +23,25 @@ test "staff add a tag once, and it survives a crash" {
   })
 }
 
+test "only an owner gives out roles, and they apply at once" {
+  with_server(() => {
+    (olive, lee) = (log_in_as_owner(), sign_up("lee"))
+    everyone = olive.get("/members")
+    expect everyone.text_at("items.0.role") == "owner"
+    expect everyone.text_at("items.1.role") == "reader"
+    (own_role, role) = (role_path("olive"), role_path("lee"))
+
+    expect olive.put(role, `{"role":"librarian"}`).text_at("role") == "librarian"
+    expect lee.post("/tags", `{"name":"a"}`).status() == 201
+    expect lee.put(role, `{"role":"owner"}`).status() == 403
+    expect olive.put(role, `{"role":"reader"}`).status() == 200
+    expect lee.post("/tags", `{"name":"b"}`).status() == 403
+
+    expect olive.put(own_role, `{"role":"reader"}`).text_at("error") == "own_role"
+    expect olive.put("/members/nobody/role", `{"role":"reader"}`).status() == 404
+  })
+}
+
 test "an old session needs the password to delete the account" {
   with_server(() => {
     ann = sign_up("ann")
@@ -35,10 +54,11 @@ test "an old session needs the password to delete the account" {
 // A customer is one reader. The two tests below find each route by themselves.
 fn set_up_customer(name: Str) -> Customer {
   (reader, spare, olive) = (sign_up(name), log_in(name), log_in_as_owner())
+  _ = olive.put(role_path(name), `{"role":"reader"}`)
   Customer {
     people: [reader],
     staff: [olive],
-    staff_only: ["POST /tags"],
+    staff_only: ["POST /tags", "/members/*"],
     leavers: [(spare, spare.new_request("POST", "/logout", ""))],
   }
 }
