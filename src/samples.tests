@@ -1,0 +1,21 @@
+// Generated queries and articles over a few tags, so that they often overlap.
+import ./query { Join, Query }
+
+pub type Letter = a | b | c | d | e
+
+pub type Shape = leaf(Letter) | negated(Shape) | group(Join, List<Shape>)
+
+pub fn Shape.query(self) -> Query {
+  match self {
+    :leaf(letter) => :term(letter.name)
+    :negated(inner) => :negated(inner.query())
+    :group(join, parts) => :group(join, parts.map(part => part.query()))
+  }
+}
+
+pub fn tags_of(letters: [Letter]) -> Set<Text> { Set.of(letters.map<Text>(letter => letter.name)) }
+
+// All 32 sets of the letters.
+pub fn every_tag_set() -> List<Set<Text>> {
+  List.filled_by(32, bits => tags_of(Letter.all.filter(letter => ((bits >> Int(letter)) & 1) == 1)))
+}
