@@ -1,5 +1,6 @@
 // The people who call the server in its scenario tests.
-import server/scenarios { TestClient, anonymous, as_user }
+import json
+import server/scenarios { Reply, TestClient, anonymous, as_user }
 
 pub const owner_settings: List<Text> = ["OWNER_NAME=olive", "OWNER_PASSWORD=olive password"]
 
@@ -24,4 +25,16 @@ pub fn role_path(name: Str) -> Text {
   }
 
   panic("nobody has that name")
+}
+
+// Here and below, tags are separated by spaces.
+pub fn add_tags(staff: TestClient, tags: Str) {
+  for tag in tags.words() {
+    expect staff.post("/tags", json.object().put("name", tag).finish()).status() == 201
+  }
+}
+
+pub fn put_article(staff: TestClient, id: Str, title: Str, tags: Str) -> Reply {
+  body = json.object().put("title", title).put("tags", tags.words().map<Text>(tag => tag))
+  staff.put("/articles/{id}", body.finish())
 }

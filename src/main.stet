@@ -11,12 +11,15 @@ import server/members
 import server/saved_state
 import ./access
 import ./accounts
+import ./article_routes
+import ./refusals
 import ./state { database }
 import ./tag_routes
 
 fn add_routes(edit router: http.Router<Text>) {
   accounts.add_routes(edit router)
   tag_routes.add_routes(edit router)
+  article_routes.add_routes(edit router)
   router.health("/healthz", () => true)
 }
 
@@ -47,7 +50,7 @@ fn main() {
         port,
         http_config,
         sign_in,
-        http.coded_errors,
+        refusals.respond,
         add_routes,
         store: database.upkeep(),
       )

@@ -2,7 +2,9 @@
 import server/access_test { Customer }
 import server/request_search
 import server/scenarios { anonymous, day, kill, start, wait }
-import ./clients { log_in, log_in_as_owner, owner_settings, role_path, sign_up }
+import ./clients {
+  add_tags, put_article, log_in, log_in_as_owner, owner_settings, role_path, sign_up,
+}
 
 with scenarios
 
@@ -20,6 +22,29 @@ test "staff add a tag once, and it survives a crash" {
     kill()
     start([])
     expect ann.get("/tags").body == `{"active":["billing"],"retired":[]}`
+  })
+}
+
+test "staff keep articles, whose tags have to be in the vocabulary" {
+  with_server(() => {
+    (olive, ann) = (log_in_as_owner(), sign_up("ann"))
+    add_tags(olive, "billing faq")
+    expect put_article(olive, "pay", "Paying", "faq billing faq").status() == 201
+    expect ann.get("/articles/pay").body == `{"id":"pay","title":"Paying","tags":["billing","faq"]}`
+    expect put_article(olive, "pay", "How to pay", "").status() == 200
+    expect put_article(ann, "pay", "Mine", "").status() == 403
+    expect put_article(olive, "a.b", "Odd", "").status() == 404
+    expect put_article(olive, "pay", "Paying", "biling").body
+      == `{"error":"unknown_tag","message":"there's no tag named biling","tag":"biling"}`
+
+    expect put_article(olive, "quit", "Leaving", "faq").status() == 201
+    first = ann.get("/articles?limit=1")
+    expect first.text_at("items.0.title") == "How to pay"
+    expect ann.get("/articles?from={first.text_at("next")}").text_at("items.0.id") == "quit"
+
+    expect olive.delete("/articles/pay").status() == 204
+    expect olive.delete("/articles/pay").status() == 404
+    expect ann.get("/articles/pay").status() == 404
   })
 }
 
@@ -55,17 +80,19 @@ test "an old session needs the password to delete the account" {
 fn set_up_customer(name: Str) -> Customer {
   (reader, spare, olive) = (sign_up(name), log_in(name), log_in_as_owner())
   _ = olive.put(role_path(name), `{"role":"reader"}`)
+  add_tags(olive, "{name}-a {name}-b")
+  _ = put_article(olive, name, "Paying", "{name}-a")
   Customer {
     people: [reader],
     staff: [olive],
-    staff_only: ["POST /tags", "/members/*"],
+    staff_only: ["POST /tags", "PUT DELETE /articles/*", "/members/*"],
     leavers: [(spare, spare.new_request("POST", "/logout", ""))],
   }
 }
 
 test "each route keeps readers apart" {
   set_time_limit(5m)
-  access_test.run(with_server, set_up_customer, [:shared("/tags")])
+  access_test.run(with_server, set_up_customer, [:shared("/tags"), :shared("/articles/*")])
 }
 
 // This sends thousands of generated requests, and fails if one breaks a rule in state.stet, causes

@@ -3,6 +3,7 @@ import error
 import json { Json }
 import server/http { Created, Reply, Request, Response, SignedIn, Staff }
 import server/verbs { Verbs }
+import ./refusals
 import ./state { database, TagStatus }
 import ./tag { TagName }
 
@@ -33,7 +34,7 @@ fn create(caller: Staff<Text>, request: Request, new: NewTag) -> Response {
   database.write(request, caller, (state, _) => {
     match state.tags.get(new.name) {
       some(:active) => fail error.conflict("that tag already exists", code: "tag_exists")
-      some(:retired) => fail error.conflict("that tag has been retired", code: "retired_tag")
+      some(:retired) => fail refusals.retired_tag(new.name)
       none => state.tags.insert(new.name, :active)
     }
 
