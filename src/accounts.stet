@@ -7,7 +7,7 @@ import server/members
 import server/verbs { Verbs }
 import ./access { Owner, Role }
 import ./paging { Page, Wanted }
-import ./state { database }
+import ./state { database, State }
 
 pub fn add_routes(edit router: http.Router<Text>) {
   router.write("POST /logout", log_out)
@@ -20,6 +20,8 @@ pub fn add_routes(edit router: http.Router<Text>) {
     group.write("POST /login", log_in)
     group.write("DELETE /me", leave)
   })
+
+  members.on_removed(edit router, database, State.remove_member)
 }
 
 // server/members limits the rate of these two itself.

@@ -38,3 +38,21 @@ pub fn put_article(staff: TestClient, id: Str, title: Str, tags: Str) -> Reply {
   body = json.object().put("title", title).put("tags", tags.words().map<Text>(tag => tag))
   staff.put("/articles/{id}", body.finish())
 }
+
+pub fn search_body(query: Str) -> Text {
+  json.object().put("name", "My search").put("query", query).finish()
+}
+
+// Returns the new search's id.
+pub fn save_search(reader: TestClient, query: Str) -> Text {
+  reader.post("/searches", search_body(query)).text_at("id")
+}
+
+// One field of each item on a page, separated by spaces.
+pub fn column(page: Reply, field: Str) -> Text {
+  List.filled_by(page.int_at("items.size"), i => page.text_at("items.{i}.{field}")).join(" ")
+}
+
+pub fn results(reader: TestClient, search: Str) -> Text {
+  column(reader.get("/searches/{search}/articles"), "id")
+}

@@ -13,6 +13,7 @@ import ./access
 import ./accounts
 import ./article_routes
 import ./refusals
+import ./search_routes
 import ./state { database }
 import ./tag_routes
 
@@ -20,6 +21,7 @@ fn add_routes(edit router: http.Router<Text>) {
   accounts.add_routes(edit router)
   tag_routes.add_routes(edit router)
   article_routes.add_routes(edit router)
+  search_routes.add_routes(edit router)
   router.health("/healthz", () => true)
 }
 

@@ -1,9 +1,12 @@
 // These tests run the real server on a simulated network, disk and clock.
+import json
 import server/access_test { Customer }
 import server/request_search
 import server/scenarios { anonymous, day, kill, start, wait }
+import server/two_worlds
 import ./clients {
-  add_tags, put_article, log_in, log_in_as_owner, owner_settings, role_path, sign_up,
+  add_tags, column, results, save_search, search_body, put_article, log_in, log_in_as_owner,
+  owner_settings, role_path, sign_up,
 }
 
 with scenarios
@@ -48,6 +51,38 @@ test "staff keep articles, whose tags have to be in the vocabulary" {
   })
 }
 
+test "a reader saves a search, runs it, edits it and deletes it" {
+  with_server(() => {
+    (olive, ann) = (log_in_as_owner(), sign_up("ann"))
+    add_tags(olive, "billing faq")
+    _ = put_article(olive, "pay", "Paying", "billing faq")
+    _ = put_article(olive, "refund", "Refunds", "billing")
+    id = save_search(ann, "Billing AND (NOT faq)")
+    expect ann.get("/searches/{id}").text_at("query") == "billing and not faq"
+    expect results(ann, id) == "refund"
+
+    expect ann.put("/searches/{id}", search_body("billing")).status() == 200
+    expect results(ann, id) == "pay refund"
+    expect column(ann.get("/searches"), "query") == "billing"
+    expect column(olive.get("/searches"), "query") == ""
+    expect olive.get("/searches/{id}").status() == 404
+
+    expect ann.delete("/searches/{id}").status() == 204
+    expect ann.get("/searches/{id}/articles").status() == 404
+  })
+}
+
+test "a search is refused if it's malformed or names anything but an active tag" {
+  with_server(() => {
+    ann = sign_up("ann")
+    malformed = ann.post("/searches", search_body("(true"))
+    expect malformed.status() == 400 and malformed.text_at("field") == "query"
+    expect malformed.contains("has a `(` with no `)`")
+    expect ann.post("/searches", search_body("not faq")).text_at("tag") == "faq"
+    expect ann.post("/searches", search_body("title:pay")).text_at("error") == "unknown_tag"
+  })
+}
+
 test "only an owner gives out roles, and they apply at once" {
   with_server(() => {
     (olive, lee) = (log_in_as_owner(), sign_up("lee"))
@@ -76,12 +111,21 @@ test "an old session needs the password to delete the account" {
   })
 }
 
-// A customer is one reader. The two tests below find each route by themselves.
+// The tags and articles are everyone's, so they're made once, and have no reader's name in them.
+fn with_articles(scenario: fn()) {
+  with_server(() => {
+    olive = log_in_as_owner()
+    add_tags(olive, "a b")
+    _ = put_article(olive, "pay", "Paying", "a")
+    scenario()
+  })
+}
+
+// A customer is one reader. The tests below find each route by themselves.
 fn set_up_customer(name: Str) -> Customer {
   (reader, spare, olive) = (sign_up(name), log_in(name), log_in_as_owner())
   _ = olive.put(role_path(name), `{"role":"reader"}`)
-  add_tags(olive, "{name}-a {name}-b")
-  _ = put_article(olive, name, "Paying", "{name}-a")
+  _ = reader.post("/searches", json.object().put("name", name).put("query", "a or not b").finish())
   Customer {
     people: [reader],
     staff: [olive],
@@ -92,11 +136,24 @@ fn set_up_customer(name: Str) -> Customer {
 
 test "each route keeps readers apart" {
   set_time_limit(5m)
-  access_test.run(with_server, set_up_customer, [:shared("/tags"), :shared("/articles/*")])
+  access_test.run(with_articles, set_up_customer, [:shared("/tags"), :shared("/articles/*")])
 }
 
 // This sends thousands of generated requests, and fails if one breaks a rule in state.stet, causes
 // a panic or gets a 500.
 test "no sequence of requests breaks a rule" (seed: request_search.Seed) {
-  request_search.run(with_server, seed, set_up_customer)
+  request_search.run(with_articles, seed, set_up_customer)
+}
+
+// This runs in two worlds, and Ann saves her search in only one. Then Bo and a guest try every
+// route, and the test fails if they're sent anything different.
+test "no other reader can tell that Ann has a search" {
+  two_worlds.run(with_articles, worlds => {
+    (ann, bo) = (set_up_customer("ann").people[0], set_up_customer("bo").people[0])
+    _ = worlds.secretly(
+      owner: ann,
+      outsiders: [bo, anonymous()],
+      () => ann.post("/searches", search_body("a")),
+    )
+  })
 }

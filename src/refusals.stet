@@ -2,6 +2,8 @@
 import error
 import json
 import server/http { Request, Response }
+import ./query { Query }
+import ./syntax
 
 // An error whose sentence has `{tag}` where it names a tag. The name isn't logged.
 pub fn about_tag(take refusal: error.Error, sentence: Literal, tag: Str) -> error.Error {
@@ -14,6 +16,13 @@ pub fn unknown_tag(tag: Str) -> error.Error {
 
 pub fn retired_tag(tag: Str) -> error.Error {
   about_tag(error.conflict(code: "retired_tag"), `the tag {tag} has been retired`, tag)
+}
+
+// Reads the query that a request sent in this field.
+pub fn parse_query(field: Str, text: Str) -> Query {
+  syntax.parse(text) catch e {
+    fail error.with_field(error.bad_request("{e.message()}", code: "bad_query"), field)
+  }
 }
 
 // Sends `{"error": code, "message": sentence}`, and a "tag" if the refusal is about one.

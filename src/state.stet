@@ -4,14 +4,23 @@ import server/saved_state { Tx }
 import server/store
 import ./access { librarian_rank }
 import ./article { Article }
+import ./query { Query }
 import ./refusals
 
 pub type TagStatus = active | retired
+
+pub data Search { reader: Text, name: Text, query: Query }
+pub data SearchIndexes { reader: store.Index<Text> }
+
+pub SearchIndexes is store.Indexes<Text, Search> {
+  fn add_keys(edit self, _id: Text, search: Search) { @reader.add(search.reader) }
+}
 
 pub type State {
   // By name. A retired tag keeps its row, so that its name is never used again.
   pub tags: store.Table<Text, TagStatus> = store.Table(),
   pub articles: store.Table<Text, Article> = store.Table(),
+  pub searches: store.Table<Text, Search, store.InMemory, SearchIndexes> = store.Table(),
 }
 
 pub State is store.Tables
@@ -20,6 +29,8 @@ pub const database = saved_state.Database<State>.new()
 
 pub const max_tags = 10_000
 pub const max_articles = 10_000
+pub const max_searches = 10_000
+pub const max_searches_per_reader = 100
 
 pub fn State.is_active(self, tag: Str) -> Bool { @tags.get(tag) is some(:active) }
 
@@ -28,13 +39,18 @@ pub fn State.require_active(self, tag: Str) {
   if status is :retired { fail refusals.retired_tag(tag) }
 }
 
+// The library calls this as the member who has been removed.
+pub fn State.remove_member(edit self, edit tx: Tx, _member_id: Str) {
+  for id in @searches.all_with_key(it => it.reader, tx.user_id).keys() { @searches.remove(id) }
+}
+
 pub State is saved_state.Stored {
   keeps_members = true
 
   // This runs after every change, whichever route made it. If a rule is broken, nothing is saved.
   fn rules(before: State, after: State, edit tx: Tx) {
     // A new table won't compile until it's listed here.
-    State { tags, articles } = after
+    State { tags, articles, searches } = after
 
     is_staff = tx.role >= librarian_rank
     tx.guard_rule("only staff change tags", tags.all_changes(before.tags, (_, _, _) => is_staff))
@@ -48,6 +64,17 @@ pub State is saved_state.Stored {
     )
     tx.guard_rule("an article is only given active tags", has_active_tags)
 
+    by_its_reader = searches.all_old_rows(before.searches, search => search.reader == tx.user_id)
+      and searches.all_new_values(before.searches, search => search.reader, id => id == tx.user_id)
+    tx.guard_rule("only its reader changes a search", by_its_reader)
+
+    names_active_tags = searches.all_new_values(
+      before.searches,
+      search => search.query,
+      query => query.terms().all(tag => after.is_active(tag)),
+    )
+    tx.guard_rule("a search is only given active tags", names_active_tags)
+
     tx.guard_rule(
       "the vocabulary has a limit",
       tags.size() <= max_tags,
@@ -57,6 +84,16 @@ pub State is saved_state.Stored {
       "the articles have a limit",
       articles.size() <= max_articles,
       message: "There can be at most 10,000 articles.",
+    )
+    tx.guard_rule(
+      "the searches have a limit",
+      searches.size() <= max_searches,
+      message: "There can be at most 10,000 saved searches.",
+    )
+    tx.guard_rule(
+      "each reader's searches have a limit",
+      searches.count_by(it => it.reader, tx.user_id) <= max_searches_per_reader,
+      message: "You can save at most 100 searches.",
     )
   }
 }

@@ -6,7 +6,12 @@ fn example() -> State {
   var state = State {}
   state.tags.put("billing", :active)
   state.tags.put("legacy", :retired)
+  state.searches.put("bo's", search_for("billing", "bo"))
   state
+}
+
+fn search_for(tag: Str, reader: Str) -> Search {
+  Search { reader, name: "Mine", query: :term(tag) }
 }
 
 fn tagged(tag: Text) -> Article { Article { title: "Paying", tags: Set.of([tag]) } }
@@ -44,4 +49,42 @@ fn add_articles(edit state: State, count: Int) {
 test "the articles have a limit" {
   expect is_allowed(owner_rank, state => add_articles(edit state, 10_000))
   expect not is_allowed(owner_rank, state => add_articles(edit state, 10_001))
+}
+
+test "only its reader changes a search, and only gives it active tags" {
+  expect is_allowed(0, state => state.searches.put("new", search_for("billing", "ann")))
+  expect not is_allowed(0, state => state.searches.put("new", search_for("billing", "bo")))
+  expect not is_allowed(0, state => state.searches.put("bo's", search_for("billing", "ann")))
+  expect not is_allowed(owner_rank, state => state.searches.remove("bo's"))
+  tag = each("legacy", "unknown")
+  expect not is_allowed(0, state => state.searches.put("new", search_for(tag, "ann")))
+}
+
+fn add_searches(edit state: State, count: Int) {
+  for i in 0..count { state.searches.put("{i}", search_for("billing", "ann")) }
+}
+
+test "each reader's searches have a limit" {
+  expect is_allowed(0, state => add_searches(edit state, 100))
+  expect not is_allowed(0, state => add_searches(edit state, 101))
+}
+
+test "all the searches together have a limit" {
+  others = each(9_999, 10_000)
+  var before = example(), tx = saved_state.fake_tx("ann", Moment.epoch())
+  for i in 1..others {
+    before.searches.put("other {i}", search_for("billing", "{i}"))
+  }
+
+  var after = copy before
+  add_searches(edit after, 1)
+  saved_state.run_rules(before, after, edit tx)
+  expect (tx.broken_rule is none) == (others == 9_999)
+}
+
+test "a removed member's searches are deleted, and nobody else's are" {
+  var state = example(), tx = saved_state.fake_tx("ann", Moment.epoch())
+  add_searches(edit state, 2)
+  state.remove_member(edit tx, "ann")
+  expect state.searches.all().keys() == ["bo's"]
 }
