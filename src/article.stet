@@ -1,4 +1,7 @@
 // An article, as far as tags are concerned. Its body is kept by the help center.
+import unicode
+import ./query { title_prefix }
+import ./syntax
 
 // The help center's own name for an article, such as its number or the last part of its address.
 pub type ArticleId = Text
@@ -8,3 +11,18 @@ pub type ArticleId = Text
 const id_bytes = ascii_set_where(c => c is 'a'..='z' | 'A'..='Z' | '0'..='9' | '-' | '_')
 
 pub data Article { title: Text, tags: Set<Text> }
+
+// What a split's conditions see: the tags, and a term such as "title:refund" for each word.
+pub fn Article.terms(self) -> Set<Text> {
+  var terms = copy @tags
+  for word in unicode.split_where(syntax.folded(@title), c => not syntax.is_in_word(c)) {
+    if not word.is_empty() { terms.put("{title_prefix}{word}") }
+  }
+
+  terms
+}
+
+test "a title's words are terms, whatever their case and punctuation" {
+  article = Article { title: "Can't pay? CAFE\u{301}-2", tags: Set.of<Text>(["faq"]) }
+  expect article.terms().keys().join(" ") == "faq title:can title:t title:pay title:café title:2"
+}

@@ -1,5 +1,7 @@
 // Generated queries and articles over a few tags, so that they often overlap.
+import ./plan { Fate, Half, Plan }
 import ./query { Join, Query }
+import ./syntax
 
 pub type Letter = a | b | c | d | e
 
@@ -19,3 +21,15 @@ pub fn tags_of(letters: [Letter]) -> Set<Text> { Set.of(letters.map<Text>(letter
 pub fn every_tag_set() -> List<Set<Text>> {
   List.filled_by(32, bits => tags_of(Letter.all.filter(letter => ((bits >> Int(letter)) & 1) == 1)))
 }
+
+// Tags that are separated by spaces.
+pub fn tag_set(tags: Str) -> Set<Text> { Set.of(tags.words().map<Text>(tag => tag)) }
+
+pub fn split(first: Str, first_condition: Str, second: Str, second_condition: Str) -> Fate {
+  :split(
+    Half { tag: first, condition: syntax.parse(first_condition) },
+    Half { tag: second, condition: syntax.parse(second_condition) },
+  )
+}
+
+pub fn plan_of(fates: [(Text, Fate)]) -> Plan { Plan(Map.of_pairs(fates)) }
