@@ -52,6 +52,7 @@ fn Parser.joined(edit self, join: Join, depth: Int) -> Query {
   var parts = List<Query>()
   loop {
     parts.push(match join {
+      // allow(may-not-terminate): each level of nesting adds to `depth`, which `operand` limits.
       :any_of => @joined(:all_of, depth)
       :all_of => @operand(depth)
     })
