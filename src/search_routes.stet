@@ -6,7 +6,8 @@ import server/verbs { Verbs }
 import ./article_routes { ArticleView }
 import ./paging { Page, Wanted }
 import ./refusals
-import ./state { database, Search, State }
+import ./search { Search }
+import ./state { database, State }
 import ./syntax { QueryText }
 
 pub fn add_routes(edit router: http.Router<Text>) {

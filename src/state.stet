@@ -4,12 +4,11 @@ import server/saved_state { Tx }
 import server/store
 import ./access { librarian_rank }
 import ./article { Article }
-import ./query { Query }
 import ./refusals
+import ./search { Search }
 
 pub type TagStatus = active | retired
 
-pub data Search { reader: Text, name: Text, query: Query }
 pub data SearchIndexes { reader: store.Index<Text> }
 
 pub SearchIndexes is store.Indexes<Text, Search> {

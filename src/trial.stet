@@ -1,0 +1,127 @@
+// Tries a plan on a copy of the articles and searches, and compares each search's results.
+import bitset { BitSet }
+import ./article { Article }
+import ./index { Index }
+import ./plan { Placements, Plan, needs_placing }
+import ./query { Query, holds, mentions }
+import ./rewrite { Reading, rewrite }
+import ./search { Search }
+
+pub data ArticleTrial { id: Text, before: Article, tags: Set<Text>, unplaced: List<Text> }
+
+// `gained` and `lost` are positions in the trial's articles.
+pub data SearchTrial { id: Text, before: Search, query: Query, gained: BitSet, lost: BitSet }
+
+// Whether the search is one that an owner has to be shown.
+pub fn SearchTrial.is_affected(self) -> Bool {
+  claim result == any at: Int { @gained.has(at) or @lost.has(at) }
+
+  not (@gained.is_empty() and @lost.is_empty())
+}
+
+pub type Trial {
+  pub readonly plan: Plan,
+  pub readonly articles: List<ArticleTrial>,
+  pub readonly searches: List<SearchTrial>,
+}
+  claim every search in @searches { is_exact(search, @articles) }
+  // No retired tag survives.
+  claim every article in @articles {
+    every tag in article.tags { not @plan.retires(tag) }
+  }
+  claim every search in @searches { names_no_retired_tag(search.query, @plan) }
+
+// Whether a search is said to gain and lose just the articles that it does.
+pub spec fn is_exact(search: SearchTrial, articles: [ArticleTrial]) -> Bool {
+  every at: Int {
+    if 0 <= at < articles.size {
+      was_found = holds(search.before.query, articles[at].before.tags)
+      is_found = holds(search.query, articles[at].tags)
+      search.gained.has(at) == (is_found and not was_found)
+        and search.lost.has(at) == (was_found and not is_found)
+    } else {
+      not search.gained.has(at) and not search.lost.has(at)
+    }
+  }
+}
+
+pub spec fn names_no_retired_tag(query: Query, plan: Plan) -> Bool {
+  every tag: Text {
+    if mentions(query, tag) { not plan.retires(tag) }
+  }
+}
+
+// An article, and where it has been placed by hand.
+pub data Candidate { id: Text, article: Article, placed: Placements }
+
+pub fn run(take plan: Plan, candidates: [Candidate], saved: [(Text, Search)]) -> Trial {
+  // No article or search is left out.
+  claim result.articles.size == candidates.size and result.searches.size == saved.size
+  claim every i, article in result.articles {
+    article.id == candidates[i].id and identical(article.before, candidates[i].article)
+  }
+
+  claim every i, search in result.searches {
+    search.id == saved[i].0 and search.before == saved[i].1
+  }
+
+  claim identical(result.plan, old plan)
+  claim every i, candidate in candidates {
+    every tag: Text {
+      result.articles[i].unplaced.has(tag)
+        == (candidate.article.tags.has(tag)
+          and needs_placing(old plan, tag, candidate.article.terms(), candidate.placed))
+    }
+  }
+
+  articles = candidates.map(candidate => try_article(plan, candidate))
+  indexes = Indexes {
+    before: Index(articles.map(article => article.before.tags)),
+    after: Index(articles.map(article => article.tags)),
+  }
+
+  searches = saved.map(((id, search)) => try_search(plan, indexes, id, search))
+  Trial { plan, articles, searches }
+}
+
+fn try_article(plan: Plan, candidate: Candidate) -> ArticleTrial {
+  Candidate { id, article, placed } = candidate
+  retagged = plan.retag(article.tags, article.terms(), placed)
+  ArticleTrial { id, before: article, tags: retagged.tags, unplaced: retagged.unplaced }
+}
+
+data Indexes { before: Index, after: Index }
+
+// Reads retired tags strictly, unless reading them loosely keeps the search closer to its results.
+fn try_search(plan: Plan, indexes: Indexes, id: Str, search: Search) -> SearchTrial {
+  found = indexes.before.select(search.query)
+  strict = compare(id, search, found, rewrite(plan, search.query, :strict), indexes.after)
+  if not strict.is_affected() { return strict }
+
+  // A search that matched everything from now on wouldn't be the one that its reader saved.
+  loosened = rewrite(plan, search.query, :loose)
+  if loosened == strict.query or loosened is :group(:all_of, []) { return strict }
+
+  loose = compare(id, search, found, loosened, indexes.after)
+  if loose.distance() < strict.distance() { loose } else { strict }
+}
+
+fn SearchTrial.distance(self) -> Int { @gained.count() + @lost.count() }
+
+fn compare(id: Str, search: Search, found: BitSet, take query: Query, after: Index) -> SearchTrial {
+  var gained = after.select(query), lost = copy found
+  lost.remove_all(gained)
+  gained.remove_all(found)
+  SearchTrial { id, before: search, query, gained, lost }
+}
+
+// The rule for the reader of a search that isn't shown to the owner.
+pub proof fn unaffected_searches_keep_their_results(trial: Trial) {
+  claim every search in trial.searches {
+    search.is_affected() or every article in trial.articles {
+      holds(search.query, article.tags) == holds(search.before.query, article.before.tags)
+    }
+  }
+}
+
+pub fn Trial.is_blocked(self) -> Bool { @articles.any(article => not article.unplaced.is_empty()) }

@@ -1,0 +1,62 @@
+import ./samples { plan_of, split, tag_set }
+import ./syntax
+
+// Tries one search on articles that have these tags, and are named by their positions.
+fn tried(plan: Plan, query: Str, articles: [Str]) -> Trial {
+  candidates = List.filled_by(articles.size, at => Candidate {
+    id: "{at}",
+    article: Article { title: "Refund {at}", tags: tag_set(articles[at]) },
+    placed: Map(),
+  })
+
+  run(plan, candidates, [("s", Search { reader: "ann", name: "Mine", query: syntax.parse(query) })])
+}
+
+fn outcome(plan: Plan, query: Str, articles: [Str]) -> Text {
+  search = tried(plan, query, articles).searches[0]
+  changes = search.gained.list().map(at => " +{at}") + search.lost.list().map(at => " -{at}")
+  expect search.is_affected() == not changes.is_empty()
+  syntax.write(search.query) + changes.join("")
+}
+
+test "a merge widens a search for one of its tags, and narrows one that leaves it out" {
+  plan = plan_of([("a", :merged("b"))])
+  articles: List<Str> = ["a", "b", "a b", ""]
+  expect outcome(plan, "a or b", articles) == "b"
+  expect outcome(plan, "a", articles) == "b +1"
+  expect outcome(plan, "not a", articles) == "not b -1"
+  expect outcome(plan, "a and not b", articles) == "false -0"
+}
+
+test "a search is affected by a merge into its tag, though it isn't rewritten" {
+  expect outcome(plan_of([("a", :merged("b"))]), "b", ["a", "b"]) == "b +0"
+}
+
+test "a split keeps a search's results, unless a half was already in use" {
+  plan = plan_of([("t", split("l", "x", "r", "not x"))])
+  expect outcome(plan, "t", ["t x", "t", "x"]) == "l or r"
+  expect outcome(plan, "t", ["t x", "t", "r"]) == "l or r +2"
+}
+
+test "an article that matches neither side blocks the trial" {
+  plan = plan_of([("t", split("l", "title:0", "r", "x"))])
+  expect not tried(plan, "t", ["t", "t x", ""]).is_blocked()
+  expect tried(plan, "t", ["t", "t"]).is_blocked()
+  expect outcome(plan, "t", ["t", "t"]) == "l or r -1"
+}
+
+test "a retired tag is read in the way that changes the fewest results" {
+  plan = plan_of([("old", :dropped)])
+  expect outcome(plan, "x and old", ["x old", "x old", "old"]) == "x"
+  expect outcome(plan, "x and old", ["x old", "x old", "x"]) == "x +2"
+  expect outcome(plan, "x and old", ["x old", "x", "x"]) == "false -0"
+  expect outcome(plan, "x and old", ["x old", "x"]) == "false -0"
+}
+
+test "a search isn't loosened until it matches everything" {
+  expect outcome(plan_of([("old", :dropped)]), "old or x", ["old", "old", "x"]) == "x -0 -1"
+}
+
+test "a trial with no articles still rewrites the searches" {
+  expect outcome(plan_of([("a", :merged("b"))]), "not a", []) == "not b"
+}
