@@ -56,3 +56,33 @@ pub fn column(page: Reply, field: Str) -> Text {
 pub fn results(reader: TestClient, search: Str) -> Text {
   column(reader.get("/searches/{search}/articles"), "id")
 }
+
+pub fn make_librarian(name: Str) -> TestClient {
+  librarian = sign_up(name)
+  expect log_in_as_owner().put(role_path(name), `{"role":"librarian"}`).status() == 200
+  librarian
+}
+
+// These three return a step as JSON.
+pub fn merge(from: Str, into: Str) -> Text {
+  tags = from.words().map<Text>(tag => tag)
+  json.object().put("type", "merge").put("from", tags).put("into", into).finish()
+}
+
+pub fn split(tag: Str, first: Str, first_when: Str, second: Str, second_when: Str) -> Text {
+  json.object()
+    .put("type", "split")
+    .put("tag", tag)
+    .object("first", json.object().put("tag", first).put("when", first_when))
+    .object("second", json.object().put("tag", second).put("when", second_when))
+    .finish()
+}
+
+pub fn retire(tag: Str) -> Text { json.object().put("type", "retire").put("tag", tag).finish() }
+
+pub fn change_body(steps: [Text]) -> Text { `{"steps":[` + steps.join(",") + "]}" }
+
+// Returns the new change's path.
+pub fn submit(staff: TestClient, steps: [Text]) -> Text {
+  "/changes/{staff.post("/changes", change_body(steps)).text_at("id")}"
+}

@@ -12,6 +12,7 @@ import server/saved_state
 import ./access
 import ./accounts
 import ./article_routes
+import ./change_routes
 import ./refusals
 import ./search_routes
 import ./state { database }
@@ -22,6 +23,7 @@ fn add_routes(edit router: http.Router<Text>) {
   tag_routes.add_routes(edit router)
   article_routes.add_routes(edit router)
   search_routes.add_routes(edit router)
+  change_routes.add_routes(edit router)
   router.health("/healthz", () => true)
 }
 

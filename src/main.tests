@@ -5,8 +5,8 @@ import server/request_search
 import server/scenarios { anonymous, day, kill, start, wait }
 import server/two_worlds
 import ./clients {
-  add_tags, column, results, save_search, search_body, put_article, log_in, log_in_as_owner,
-  owner_settings, role_path, sign_up,
+  add_tags, change_body, make_librarian, merge, retire, submit, column, results, save_search,
+  search_body, put_article, log_in, log_in_as_owner, owner_settings, role_path, sign_up,
 }
 
 with scenarios
@@ -83,6 +83,26 @@ test "a search is refused if it's malformed or names anything but an active tag"
   })
 }
 
+test "a librarian submits a change, revises it and withdraws it" {
+  with_server(() => {
+    (lee, ann) = (make_librarian("lee"), sign_up("ann"))
+    add_tags(lee, "a b")
+    change = submit(lee, [merge("a b", "c")])
+    expect lee.get(change).json_at("steps.0") == merge("a b", "c")
+    expect ann.get(change).status() == 403
+    expect lee.post("/changes", change_body([])).status() == 400
+    expect lee.post("/changes", change_body([retire("c")])).text_at("error") == "unknown_tag"
+
+    expect lee.put(change, change_body([retire("a"), retire("a")])).status() == 400
+    expect lee.put(change, change_body([retire("a")])).status() == 200
+    expect lee.get("/changes").json_at("items.0.steps.0") == retire("a")
+    expect lee.get("/tags").body == `{"active":["a","b"],"retired":[]}`
+
+    expect lee.delete(change).status() == 204
+    expect lee.get(change).status() == 404
+  })
+}
+
 test "only an owner gives out roles, and they apply at once" {
   with_server(() => {
     (olive, lee) = (log_in_as_owner(), sign_up("lee"))
@@ -117,6 +137,7 @@ fn with_articles(scenario: fn()) {
     olive = log_in_as_owner()
     add_tags(olive, "a b")
     _ = put_article(olive, "pay", "Paying", "a")
+    _ = submit(olive, [merge("a", "b")])
     scenario()
   })
 }
@@ -129,7 +150,7 @@ fn set_up_customer(name: Str) -> Customer {
   Customer {
     people: [reader],
     staff: [olive],
-    staff_only: ["POST /tags", "PUT DELETE /articles/*", "/members/*"],
+    staff_only: ["POST /tags", "PUT DELETE /articles/*", "/members/*", "/changes/*"],
     leavers: [(spare, spare.new_request("POST", "/logout", ""))],
   }
 }

@@ -4,6 +4,7 @@ import server/saved_state { Tx }
 import server/store
 import ./access { librarian_rank }
 import ./article { Article }
+import ./change { Change }
 import ./refusals
 import ./search { Search }
 
@@ -20,6 +21,7 @@ pub type State {
   pub tags: store.Table<Text, TagStatus> = store.Table(),
   pub articles: store.Table<Text, Article> = store.Table(),
   pub searches: store.Table<Text, Search, store.InMemory, SearchIndexes> = store.Table(),
+  pub changes: store.Table<Text, Change> = store.Table(),
 }
 
 pub State is store.Tables
@@ -30,12 +32,17 @@ pub const max_tags = 10_000
 pub const max_articles = 10_000
 pub const max_searches = 10_000
 pub const max_searches_per_reader = 100
+pub const max_changes = 10_000
 
 pub fn State.is_active(self, tag: Str) -> Bool { @tags.get(tag) is some(:active) }
 
 pub fn State.require_active(self, tag: Str) {
-  status = @tags.get(tag) else fail refusals.unknown_tag(tag)
-  if status is :retired { fail refusals.retired_tag(tag) }
+  if not @tags.has(tag) { fail refusals.unknown_tag(tag) }
+  @require_not_retired(tag)
+}
+
+pub fn State.require_not_retired(self, tag: Str) {
+  if @tags.get(tag) is some(:retired) { fail refusals.retired_tag(tag) }
 }
 
 // The library calls this as the member who has been removed.
@@ -49,12 +56,15 @@ pub State is saved_state.Stored {
   // This runs after every change, whichever route made it. If a rule is broken, nothing is saved.
   fn rules(before: State, after: State, edit tx: Tx) {
     // A new table won't compile until it's listed here.
-    State { tags, articles, searches } = after
+    State { tags, articles, searches, changes } = after
 
     is_staff = tx.role >= librarian_rank
     tx.guard_rule("only staff change tags", tags.all_changes(before.tags, (_, _, _) => is_staff))
     by_staff = articles.all_changes(before.articles, (_, _, _) => is_staff)
     tx.guard_rule("only staff change articles", by_staff)
+
+    proposed_by_staff = changes.all_changes(before.changes, (_, _, _) => is_staff)
+    tx.guard_rule("only staff propose changes", proposed_by_staff)
 
     has_active_tags = articles.all_new_values(
       before.articles,
@@ -93,6 +103,11 @@ pub State is saved_state.Stored {
       "each reader's searches have a limit",
       searches.count_by(it => it.reader, tx.user_id) <= max_searches_per_reader,
       message: "You can save at most 100 searches.",
+    )
+    tx.guard_rule(
+      "the changes have a limit",
+      changes.size() <= max_changes,
+      message: "There can be at most 10,000 changes.",
     )
   }
 }

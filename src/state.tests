@@ -88,3 +88,15 @@ test "a removed member's searches are deleted, and nobody else's are" {
   state.remove_member(edit tx, "ann")
   expect state.searches.all().keys() == ["bo's"]
 }
+
+fn add_changes(edit state: State, count: Int) {
+  for i in 0..count {
+    state.changes.put("{i}", Change { author: "ann", note: "", steps: [] })
+  }
+}
+
+test "only staff propose changes, up to a limit" {
+  expect not is_allowed(0, state => add_changes(edit state, 1))
+  expect is_allowed(librarian_rank, state => add_changes(edit state, 10_000))
+  expect not is_allowed(librarian_rank, state => add_changes(edit state, 10_001))
+}

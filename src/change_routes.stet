@@ -1,0 +1,69 @@
+// The routes by which staff submit, revise and withdraw changes.
+import error
+import json { Json }
+import server/http { Created, Reply, Request, Response, Staff }
+import server/verbs { Verbs }
+import ./change { Change }
+import ./paging { Page, Wanted }
+import ./state { database }
+import ./steps { Step }
+
+pub fn add_routes(edit router: http.Router<Text>) {
+  router.read("GET /changes", list)
+  router.read("GET /changes/:id", show)
+  router.write("DELETE /changes/:id", withdraw)
+
+  // A change may restructure hundreds of tags.
+  router.with(http.Options { max_body: 256 << 10 }, group => {
+    group.write("POST /changes", submit)
+    group.write("PUT /changes/:id", revise)
+  })
+}
+
+data ChangeView is Json { id: Text, author: Text, note: Text, steps: List<Step> }
+
+fn view(id: Str, change: Change) -> ChangeView {
+  ChangeView { id, author: change.author, note: change.note, steps: change.steps }
+}
+
+fn list(_: Staff<Text>, request: Request, wanted: Wanted) -> Page<ChangeView> {
+  database.read(request, state => {
+    newest_first = state.changes.all().reversed()
+    page = newest_first.page(wanted.from, wanted.limit, (id, change) => view(id, change))
+    Page { items: page.items, next: page.next }
+  })
+}
+
+fn show(_: Staff<Text>, id: Str) -> ChangeView {
+  view(id, error.found(database.state().changes.get(id)))
+}
+
+type Note = Text where it.size <= 2000
+type Steps = List<Step> where not it.is_empty(), "can't be empty"
+data NewChange is Json { note: Note = "", steps: Steps }
+
+fn submit(caller: Staff<Text>, request: Request, new: NewChange) -> Response {
+  database.write(request, caller, (state, tx) => {
+    _ = steps.plan_for(new.steps, state)
+    (id, change) = (tx.new_id(), Change { author: tx.user_id, note: new.note, steps: new.steps })
+    state.changes.insert(id, change)
+    Created(view(id, change)).respond()
+  })
+}
+
+fn revise(caller: Staff<Text>, request: Request, id: Str, new: NewChange) -> Response {
+  database.write(request, caller, (state, _) => {
+    change = Change { ..error.found(state.changes.get(id)), note: new.note, steps: new.steps }
+    _ = steps.plan_for(new.steps, state)
+    state.changes.put(id, change)
+    http.json_of(200, view(id, change))
+  })
+}
+
+fn withdraw(caller: Staff<Text>, request: Request, id: Str) -> Response {
+  database.write(request, caller, (state, _) => {
+    _ = error.found(state.changes.get(id))
+    state.changes.remove(id)
+    http.empty(204)
+  })
+}
