@@ -14,6 +14,7 @@ import ./accounts
 import ./article_routes
 import ./change_routes
 import ./refusals
+import ./review_routes
 import ./search_routes
 import ./state { database }
 import ./tag_routes
@@ -24,6 +25,7 @@ fn add_routes(edit router: http.Router<Text>) {
   article_routes.add_routes(edit router)
   search_routes.add_routes(edit router)
   change_routes.add_routes(edit router)
+  review_routes.add_routes(edit router)
   router.health("/healthz", () => true)
 }
 

@@ -2,10 +2,10 @@
 import json
 import server/access_test { Customer }
 import server/request_search
-import server/scenarios { anonymous, day, kill, start, wait }
+import server/scenarios { TestClient, anonymous, day, kill, start, wait }
 import server/two_worlds
 import ./clients {
-  add_tags, change_body, make_librarian, merge, retire, submit, column, results, save_search,
+  add_tags, split, change_body, make_librarian, merge, retire, submit, column, results, save_search,
   search_body, put_article, log_in, log_in_as_owner, owner_settings, role_path, sign_up,
 }
 
@@ -103,6 +103,74 @@ test "a librarian submits a change, revises it and withdraws it" {
   })
 }
 
+// A small help center, and a change that merges, splits and retires its tags.
+data Example { lee: TestClient, ann: TestClient, change: Text, searches: List<Text> }
+
+fn set_up_example() -> Example {
+  (lee, ann) = (make_librarian("lee"), sign_up("ann"))
+  add_tags(lee, "billing faq questions legacy mobile")
+  _ = put_article(lee, "app", "The app", "mobile questions legacy")
+  _ = put_article(lee, "invoice", "Reading an invoice", "billing faq")
+  _ = put_article(lee, "plain", "About us", "")
+  _ = put_article(lee, "refund", "Getting a refund", "billing")
+  _ = put_article(lee, "tax", "Sales tax", "billing")
+  queries: List<Str> = [
+    "billing", "faq", "faq or questions", "mobile and legacy", "legacy", "mobile",
+  ]
+  searches = queries.map(query => save_search(ann, query))
+  change = submit(lee, [
+    merge("questions", "faq"),
+    split("billing", "invoices", "title:invoice", "refunds", "title:refund"),
+    retire("legacy"),
+  ])
+
+  Example { lee, ann, change, searches }
+}
+
+test "a trial shows what a change would do, and changes nothing" {
+  with_server(() => {
+    Example { lee, ann, change, searches } = set_up_example()
+    summary = lee.get("{change}/trial")
+    expect summary.json_at("retired_tags") == `["billing","legacy","questions"]`
+    expect summary.json_at("new_tags") == `["invoices","refunds"]`
+    expect summary.json_at("totals") == `{"retagged":4,"unplaced":1,"rewritten":4,"affected":3}`
+    expect summary.json_at("is_blocked") == "true"
+
+    affected = lee.get("{change}/trial/affected")
+    expect column(affected, "before") == "billing faq legacy"
+    expect affected.json_at("items.0.lost") == `["tax"]`
+    expect affected.json_at("items.1.gained") == `["app"]`
+    expect affected.json_at("items.2.lost") == `["app"]`
+    expect column(lee.get("{change}/trial/rewritten"), "after")
+      == "invoices or refunds faq mobile false"
+
+    retagged = lee.get("{change}/trial/retagged")
+    expect column(retagged, "id") == "app invoice refund tax"
+    expect retagged.json_at("items.1.after") == `["faq","invoices"]`
+    expect lee.get("{change}/trial/unplaced").json_at("items")
+      == `[{"id":"tax","title":"Sales tax","before":["billing"],"after":[],"unplaced":["billing"]}]`
+
+    expect ann.get("{change}/trial/affected").status() == 403
+    expect ann.get("/searches/{searches[0]}").text_at("query") == "billing"
+    expect results(ann, searches[0]) == "invoice refund tax"
+  })
+}
+
+test "a trial's lists come in pages" {
+  with_server(() => {
+    Example { lee, change, .. } = set_up_example()
+    for (list, field, first, rest) in [
+      ("affected", "before", "billing faq", "legacy"),
+      ("retagged", "id", "app invoice", "refund tax"),
+    ] {
+      page = lee.get("{change}/trial/{list}?limit=2")
+      last_page = lee.get("{change}/trial/{list}?limit=2&from={page.text_at("next")}")
+      expect column(page, field) == first and column(last_page, field) == rest
+      expect last_page.json_at("next") == "null"
+    }
+  })
+}
+
 test "only an owner gives out roles, and they apply at once" {
   with_server(() => {
     (olive, lee) = (log_in_as_owner(), sign_up("lee"))
@@ -135,9 +203,10 @@ test "an old session needs the password to delete the account" {
 fn with_articles(scenario: fn()) {
   with_server(() => {
     olive = log_in_as_owner()
-    add_tags(olive, "a b")
+    add_tags(olive, "a b c d e")
     _ = put_article(olive, "pay", "Paying", "a")
-    _ = submit(olive, [merge("a", "b")])
+    _ = put_article(olive, "quit", "Leaving", "d")
+    _ = submit(olive, [merge("a c", "b"), split("d", "x", "a", "y", "b"), retire("e")])
     scenario()
   })
 }

@@ -45,6 +45,13 @@ pub fn Plan.new(take fates: Map<Text, Fate>) -> Plan {
 // A tag outlives a merge into itself, and a split of which it's one half.
 pub fn Plan.retires(self, tag: Str) -> Bool { not successors(@fates, tag).has(tag) }
 
+pub fn Plan.retired_tags(self) -> List<Text> { @fates.keys().filter(tag => @retires(tag)).sorted() }
+
+// The tags that something is merged or split into.
+pub fn Plan.targets(self) -> List<Text> {
+  Set.of(@fates.keys().flat_map(tag => successors(@fates, tag))).keys().sorted()
+}
+
 // `unplaced` has each split tag for which the article has neither half.
 pub data Retagged { tags: Set<Text>, unplaced: List<Text> }
 

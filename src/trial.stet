@@ -9,8 +9,16 @@ import ./search { Search }
 
 pub data ArticleTrial { id: Text, before: Article, tags: Set<Text>, unplaced: List<Text> }
 
+pub fn ArticleTrial.is_retagged(self) -> Bool { @tags != @before.tags }
+
+pub fn ArticleTrial.is_unplaced(self) -> Bool { not @unplaced.is_empty() }
+
 // `gained` and `lost` are positions in the trial's articles.
 pub data SearchTrial { id: Text, before: Search, query: Query, gained: BitSet, lost: BitSet }
+
+pub fn SearchTrial.is_rewritten(self) -> Bool { @query != @before.query }
+
+pub fn SearchTrial.distance(self) -> Int { @gained.count() + @lost.count() }
 
 // Whether the search is one that an owner has to be shown.
 pub fn SearchTrial.is_affected(self) -> Bool {
@@ -106,8 +114,6 @@ fn try_search(plan: Plan, indexes: Indexes, id: Str, search: Search) -> SearchTr
   if loose.distance() < strict.distance() { loose } else { strict }
 }
 
-fn SearchTrial.distance(self) -> Int { @gained.count() + @lost.count() }
-
 fn compare(id: Str, search: Search, found: BitSet, take query: Query, after: Index) -> SearchTrial {
   var gained = after.select(query), lost = copy found
   lost.remove_all(gained)
@@ -124,4 +130,4 @@ pub proof fn unaffected_searches_keep_their_results(trial: Trial) {
   }
 }
 
-pub fn Trial.is_blocked(self) -> Bool { @articles.any(article => not article.unplaced.is_empty()) }
+pub fn Trial.is_blocked(self) -> Bool { @articles.any(article => article.is_unplaced()) }

@@ -1,0 +1,75 @@
+// What a trial shows to those who review it.
+import json { Json }
+import ./query { holds }
+import ./syntax
+import ./trial { ArticleTrial, Trial }
+
+// `gained` and `lost` are articles' ids.
+pub data SearchReport is Json {
+  id: Text,
+  name: Text,
+  before: Text,
+  after: Text,
+  gained: List<Text>,
+  lost: List<Text>,
+}
+
+pub fn of_search(trial: Trial, position: Size) -> SearchReport {
+  require position < trial.searches.size
+  spec tried = trial.searches[position]
+  claim every id: Text {
+    result.gained.has(id) == any article in trial.articles {
+      article.id == id
+        and holds(tried.query, article.tags)
+        and not holds(tried.before.query, article.before.tags)
+    }
+  }
+
+  claim every id: Text {
+    result.lost.has(id) == any article in trial.articles {
+      article.id == id
+        and holds(tried.before.query, article.before.tags)
+        and not holds(tried.query, article.tags)
+    }
+  }
+
+  search = trial.searches[position]
+  SearchReport {
+    id: search.id,
+    name: search.before.name,
+    before: syntax.write(search.before.query),
+    after: syntax.write(search.query),
+    gained: search.gained.list().map(at => trial.articles[at].id),
+    lost: search.lost.list().map(at => trial.articles[at].id),
+  }
+}
+
+// `unplaced` has the split tags of which the article has neither half.
+pub data ArticleReport is Json {
+  id: Text,
+  title: Text,
+  before: List<Text>,
+  after: List<Text>,
+  unplaced: List<Text>,
+}
+
+pub fn of_article(article: ArticleTrial) -> ArticleReport {
+  ArticleReport {
+    id: article.id,
+    title: article.before.title,
+    before: article.before.tags.keys().sorted(),
+    after: article.tags.keys().sorted(),
+    unplaced: article.unplaced.sorted(),
+  }
+}
+
+pub data Totals is Json { retagged: Int, unplaced: Int, rewritten: Int, affected: Int }
+
+pub fn totals(trial: Trial) -> Totals {
+  Totals {
+    retagged: trial.articles.count(article => article.is_retagged()),
+    unplaced: trial.articles.count(article => article.is_unplaced()),
+    rewritten: trial.searches.count(search => search.is_rewritten()),
+    affected: trial.searches.count(search => search.is_affected()),
+  }
+}
