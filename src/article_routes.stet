@@ -49,7 +49,7 @@ fn save(caller: Staff<Text>, request: Request, id: ArticleId, new: NewArticle) -
 fn delete(caller: Staff<Text>, request: Request, id: Str) -> Response {
   database.write(request, caller, (state, _) => {
     if not state.articles.has(id) { fail error.not_found() }
-    state.articles.remove(id)
+    state.remove_article(id)
     http.empty(204)
   })
 }

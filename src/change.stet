@@ -2,3 +2,13 @@
 import ./steps { Step }
 
 pub data Change { author: Text, note: Text, steps: List<Step> }
+
+// The names of the two halves of each tag that the change splits.
+pub fn Change.halves(self) -> Map<Text, (Text, Text)> {
+  var halves = Map<Text, (Text, Text)>()
+  for step in @steps {
+    if step is :split(split) { halves[split.tag] = (split.first.tag, split.second.tag) }
+  }
+
+  halves
+}

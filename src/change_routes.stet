@@ -55,7 +55,7 @@ fn revise(caller: Staff<Text>, request: Request, id: Str, new: NewChange) -> Res
   database.write(request, caller, (state, _) => {
     change = Change { ..error.found(state.changes.get(id)), note: new.note, steps: new.steps }
     _ = steps.plan_for(new.steps, state)
-    state.changes.put(id, change)
+    state.revise_change(id, change)
     http.json_of(200, view(id, change))
   })
 }
@@ -63,7 +63,7 @@ fn revise(caller: Staff<Text>, request: Request, id: Str, new: NewChange) -> Res
 fn withdraw(caller: Staff<Text>, request: Request, id: Str) -> Response {
   database.write(request, caller, (state, _) => {
     _ = error.found(state.changes.get(id))
-    state.changes.remove(id)
+    state.remove_change(id)
     http.empty(204)
   })
 }

@@ -86,3 +86,8 @@ pub fn change_body(steps: [Text]) -> Text { `{"steps":[` + steps.join(",") + "]}
 pub fn submit(staff: TestClient, steps: [Text]) -> Text {
   "/changes/{staff.post("/changes", change_body(steps)).text_at("id")}"
 }
+
+pub fn place(staff: TestClient, change: Str, article: Str, tag: Str, into: Str) -> Reply {
+  body = json.object().put("into", into.words().map<Text>(half => half))
+  staff.put("{change}/placements/{article}/{tag}", body.finish())
+}

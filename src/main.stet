@@ -13,6 +13,7 @@ import ./access
 import ./accounts
 import ./article_routes
 import ./change_routes
+import ./placement_routes
 import ./refusals
 import ./review_routes
 import ./search_routes
@@ -25,6 +26,7 @@ fn add_routes(edit router: http.Router<Text>) {
   article_routes.add_routes(edit router)
   search_routes.add_routes(edit router)
   change_routes.add_routes(edit router)
+  placement_routes.add_routes(edit router)
   review_routes.add_routes(edit router)
   router.health("/healthz", () => true)
 }

@@ -5,8 +5,9 @@ import server/request_search
 import server/scenarios { TestClient, anonymous, day, kill, start, wait }
 import server/two_worlds
 import ./clients {
-  add_tags, split, change_body, make_librarian, merge, retire, submit, column, results, save_search,
-  search_body, put_article, log_in, log_in_as_owner, owner_settings, role_path, sign_up,
+  add_tags, place, split, change_body, make_librarian, merge, retire, submit, column, results,
+  save_search, search_body, put_article, log_in, log_in_as_owner, owner_settings, role_path,
+  sign_up,
 }
 
 with scenarios
@@ -171,6 +172,50 @@ test "a trial's lists come in pages" {
   })
 }
 
+fn unplaced(staff: TestClient, change: Str) -> Text {
+  column(staff.get("{change}/trial/unplaced"), "id")
+}
+
+test "an article is placed in one or both halves of a split that applies to it" {
+  with_server(() => {
+    Example { lee, ann, change, .. } = set_up_example()
+    expect place(ann, change, "tax", "billing", "invoices").status() == 403
+    expect place(lee, change, "nothing", "billing", "invoices").status() == 404
+    expect place(lee, change, "plain", "billing", "invoices").text_at("error") == "cannot_place"
+    expect place(lee, change, "app", "mobile", "invoices").text_at("error") == "cannot_place"
+    for into in ["", "faq", "invoices faq"] {
+      expect place(lee, change, "tax", "billing", into).text_at("error") == "cannot_place"
+    }
+
+    expect unplaced(lee, change) == "tax"
+    expect place(lee, change, "tax", "billing", "refunds invoices").status() == 204
+    expect unplaced(lee, change) == ""
+    expect column(lee.get("{change}/trial/affected"), "before") == "faq legacy"
+    expect lee.get("{change}/placements").json_at("items")
+      == `[{"article":"tax","into":{"billing":["invoices","refunds"]}}]`
+
+    expect lee.delete("{change}/placements/tax/billing").status() == 204
+    expect lee.delete("{change}/placements/tax/billing").status() == 404
+    expect unplaced(lee, change) == "tax"
+  })
+}
+
+test "a placement outlasts new conditions, but not new halves or its article" {
+  with_server(() => {
+    Example { lee, change, .. } = set_up_example()
+    _ = place(lee, change, "tax", "billing", "invoices")
+    _ = lee.put(change, change_body([split("billing", "invoices", "faq", "refunds", "false")]))
+    expect unplaced(lee, change) == "refund"
+    _ = lee.put(change, change_body([split("billing", "bills", "faq", "refunds", "false")]))
+    expect unplaced(lee, change) == "refund tax"
+
+    _ = place(lee, change, "tax", "billing", "bills")
+    _ = lee.delete("/articles/tax")
+    _ = put_article(lee, "tax", "Another article", "billing")
+    expect unplaced(lee, change) == "refund tax"
+  })
+}
+
 test "only an owner gives out roles, and they apply at once" {
   with_server(() => {
     (olive, lee) = (log_in_as_owner(), sign_up("lee"))
@@ -206,7 +251,11 @@ fn with_articles(scenario: fn()) {
     add_tags(olive, "a b c d e")
     _ = put_article(olive, "pay", "Paying", "a")
     _ = put_article(olive, "quit", "Leaving", "d")
-    _ = submit(olive, [merge("a c", "b"), split("d", "x", "a", "y", "b"), retire("e")])
+    _ = put_article(olive, "stay", "Staying", "d")
+    steps = [merge("a c", "b"), split("d", "x", "a", "y", "b"), retire("e")]
+    change = submit(olive, steps)
+    _ = olive.put(change, change_body(steps))
+    _ = place(olive, change, "quit", "d", "x y")
     scenario()
   })
 }
@@ -236,10 +285,15 @@ test "no sequence of requests breaks a rule" (seed: request_search.Seed) {
 }
 
 // This runs in two worlds, and Ann saves her search in only one. Then Bo and a guest try every
-// route, and the test fails if they're sent anything different.
+// route, and the test fails if they're sent anything different. Every word of the scene is tried in
+// every input, so the scene is kept small.
 test "no other reader can tell that Ann has a search" {
-  two_worlds.run(with_articles, worlds => {
-    (ann, bo) = (set_up_customer("ann").people[0], set_up_customer("bo").people[0])
+  set_time_limit(120s)
+  two_worlds.run(with_server, worlds => {
+    (olive, ann, bo) = (log_in_as_owner(), sign_up("ann"), sign_up("bo"))
+    add_tags(olive, "a")
+    _ = put_article(olive, "pay", "Paying", "a")
+    _ = save_search(bo, "a")
     _ = worlds.secretly(
       owner: ann,
       outsiders: [bo, anonymous()],

@@ -8,9 +8,11 @@ import ./trial { Candidate, Trial }
 pub fn try_change(state: State, id: Str) -> Trial {
   change = error.found(state.changes.get(id))
   plan = steps.plan_for(change.steps, state)
-  candidates = state.articles.all()
-    .to_list()
-    .map(((article_id, article)) => Candidate { id: article_id, article, placed: Map() })
+  candidates = state.articles.all().to_list().map(((article_id, article)) => Candidate {
+    id: article_id,
+    article,
+    placed: state.placements.get((id, article_id)) else Map(),
+  })
 
   trial.run(plan, candidates, state.searches.all().to_list())
 }

@@ -5,6 +5,7 @@ import server/store
 import ./access { librarian_rank }
 import ./article { Article }
 import ./change { Change }
+import ./plan { Placements }
 import ./refusals
 import ./search { Search }
 
@@ -16,12 +17,21 @@ pub SearchIndexes is store.Indexes<Text, Search> {
   fn add_keys(edit self, _id: Text, search: Search) { @reader.add(search.reader) }
 }
 
+pub data PlacementIndexes { article: store.Index<Text> }
+
+pub PlacementIndexes is store.Indexes<(Text, Text), Placements> {
+  fn add_keys(edit self, key: (Text, Text), _placed: Placements) { @article.add(key.1) }
+}
+
 pub type State {
   // By name. A retired tag keeps its row, so that its name is never used again.
   pub tags: store.Table<Text, TagStatus> = store.Table(),
   pub articles: store.Table<Text, Article> = store.Table(),
   pub searches: store.Table<Text, Search, store.InMemory, SearchIndexes> = store.Table(),
   pub changes: store.Table<Text, Change> = store.Table(),
+  // By change and article.
+  pub placements: store.Table<(Text, Text), Placements, store.InMemory, PlacementIndexes> =
+    store.Table(),
 }
 
 pub State is store.Tables
@@ -45,6 +55,36 @@ pub fn State.require_not_retired(self, tag: Str) {
   if @tags.get(tag) is some(:retired) { fail refusals.retired_tag(tag) }
 }
 
+pub fn State.set_placements(edit self, change: Str, article: Str, take placed: Placements) {
+  if placed.is_empty() {
+    @placements.remove((change, article))
+  } else {
+    @placements.put((change, article), placed)
+  }
+}
+
+// Its placements go too, or a later article with the same id would inherit them.
+pub fn State.remove_article(edit self, id: Str) {
+  @articles.remove(id)
+  for key in @placements.all_with_key(it => it.article, id).keys() { @placements.remove(key) }
+}
+
+// A placement is kept only if its split still has the same halves.
+pub fn State.revise_change(edit self, id: Str, take revised: Change) {
+  old_halves = (@changes.get(id) else panic("only a stored change is revised")).halves()
+  new_halves = revised.halves()
+  @changes.put(id, revised)
+  for ((_, article), placed) in @placements.all().under(id).to_list() {
+    kept = placed.filter((tag, _) => new_halves.get(tag) == old_halves.get(tag))
+    if kept.size != placed.size { @set_placements(id, article, kept) }
+  }
+}
+
+pub fn State.remove_change(edit self, id: Str) {
+  @changes.remove(id)
+  _ = @placements.remove_range(:under(id))
+}
+
 // The library calls this as the member who has been removed.
 pub fn State.remove_member(edit self, edit tx: Tx, _member_id: Str) {
   for id in @searches.all_with_key(it => it.reader, tx.user_id).keys() { @searches.remove(id) }
@@ -56,7 +96,7 @@ pub State is saved_state.Stored {
   // This runs after every change, whichever route made it. If a rule is broken, nothing is saved.
   fn rules(before: State, after: State, edit tx: Tx) {
     // A new table won't compile until it's listed here.
-    State { tags, articles, searches, changes } = after
+    State { tags, articles, searches, changes, placements } = after
 
     is_staff = tx.role >= librarian_rank
     tx.guard_rule("only staff change tags", tags.all_changes(before.tags, (_, _, _) => is_staff))
@@ -64,6 +104,7 @@ pub State is saved_state.Stored {
     tx.guard_rule("only staff change articles", by_staff)
 
     proposed_by_staff = changes.all_changes(before.changes, (_, _, _) => is_staff)
+      and placements.all_changes(before.placements, (_, _, _) => is_staff)
     tx.guard_rule("only staff propose changes", proposed_by_staff)
 
     has_active_tags = articles.all_new_values(

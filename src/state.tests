@@ -1,6 +1,7 @@
 // These tests break each rule in `State.rules` on purpose. The routes never do, so nothing else
 // would notice if a rule were weakened or removed.
 import ./access { owner_rank }
+import ./plan { Side }
 
 fn example() -> State {
   var state = State {}
@@ -99,4 +100,20 @@ test "only staff propose changes, up to a limit" {
   expect not is_allowed(0, state => add_changes(edit state, 1))
   expect is_allowed(librarian_rank, state => add_changes(edit state, 10_000))
   expect not is_allowed(librarian_rank, state => add_changes(edit state, 10_001))
+}
+
+test "only staff place articles" {
+  placed: Placements = Map.of_pairs([("billing", Side.first)])
+  expect is_allowed(librarian_rank, state => state.set_placements("change", "pay", placed))
+  expect not is_allowed(0, state => state.set_placements("change", "pay", placed))
+}
+
+test "a withdrawn change's placements are deleted, and no others are" {
+  var state = example()
+  for id in ["1", "10"] {
+    state.set_placements(id, "pay", Map.of_pairs([("billing", Side.both)]))
+  }
+
+  state.remove_change("1")
+  expect state.placements.all().keys() == [("10", "pay")]
 }
