@@ -3,7 +3,7 @@ import error
 import json { Json }
 import server/http { Created, Reply, Request, Response, Staff }
 import server/verbs { Verbs }
-import ./change { Change }
+import ./change { Change, Receipt }
 import ./paging { Page, Wanted }
 import ./state { database }
 import ./steps { Step }
@@ -20,10 +20,12 @@ pub fn add_routes(edit router: http.Router<Text>) {
   })
 }
 
-data ChangeView is Json { id: Text, author: Text, note: Text, steps: List<Step> }
+pub data ChangeView { id: Text, author: Text, note: Text, steps: List<Step>, committed: Receipt? }
+pub ChangeView is Json { writes_null = true }
 
-fn view(id: Str, change: Change) -> ChangeView {
-  ChangeView { id, author: change.author, note: change.note, steps: change.steps }
+pub fn view(id: Str, change: Change) -> ChangeView {
+  Change { author, note, steps, committed } = change
+  ChangeView { id, author, note, steps, committed }
 }
 
 fn list(_: Staff<Text>, request: Request, wanted: Wanted) -> Page<ChangeView> {
@@ -53,7 +55,7 @@ fn submit(caller: Staff<Text>, request: Request, new: NewChange) -> Response {
 
 fn revise(caller: Staff<Text>, request: Request, id: Str, new: NewChange) -> Response {
   database.write(request, caller, (state, _) => {
-    change = Change { ..error.found(state.changes.get(id)), note: new.note, steps: new.steps }
+    change = Change { ..state.open_change(id), note: new.note, steps: new.steps }
     _ = steps.plan_for(new.steps, state)
     state.revise_change(id, change)
     http.json_of(200, view(id, change))
@@ -62,7 +64,7 @@ fn revise(caller: Staff<Text>, request: Request, id: Str, new: NewChange) -> Res
 
 fn withdraw(caller: Staff<Text>, request: Request, id: Str) -> Response {
   database.write(request, caller, (state, _) => {
-    _ = error.found(state.changes.get(id))
+    _ = state.open_change(id)
     state.remove_change(id)
     http.empty(204)
   })

@@ -91,3 +91,11 @@ pub fn place(staff: TestClient, change: Str, article: Str, tag: Str, into: Str) 
   body = json.object().put("into", into.words().map<Text>(half => half))
   staff.put("{change}/placements/{article}/{tag}", body.finish())
 }
+
+pub fn review(staff: TestClient, change: Str) -> Text {
+  staff.get("{change}/trial").text_at("review")
+}
+
+pub fn commit(owner: TestClient, change: Str, reviewed: Str) -> Reply {
+  owner.post("{change}/commit", json.object().put("review", reviewed).finish())
+}

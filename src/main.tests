@@ -5,9 +5,9 @@ import server/request_search
 import server/scenarios { TestClient, anonymous, day, kill, start, wait }
 import server/two_worlds
 import ./clients {
-  add_tags, place, split, change_body, make_librarian, merge, retire, submit, column, results,
-  save_search, search_body, put_article, log_in, log_in_as_owner, owner_settings, role_path,
-  sign_up,
+  add_tags, commit, review, place, split, change_body, make_librarian, merge, retire, submit,
+  column, results, save_search, search_body, put_article, log_in, log_in_as_owner, owner_settings,
+  role_path, sign_up,
 }
 
 with scenarios
@@ -216,6 +216,88 @@ test "a placement outlasts new conditions, but not new halves or its article" {
   })
 }
 
+test "an owner commits a change once its articles are placed" {
+  with_server(() => {
+    Example { lee, ann, change, searches } = set_up_example()
+    olive = log_in_as_owner()
+    expect commit(olive, change, review(olive, change)).text_at("error") == "unplaced_articles"
+    _ = place(lee, change, "tax", "billing", "invoices")
+    reviewed = review(olive, change)
+    expect olive.get("{change}/trial/affected").text_at("review") == reviewed
+    expect commit(lee, change, reviewed).status() == 403
+    expect commit(olive, change, reviewed).int_at("committed.totals.affected") == 2
+
+    expect ann.get("/tags").json_at("active") == `["faq","invoices","mobile","refunds"]`
+    expect ann.get("/articles/app").json_at("tags") == `["faq","mobile"]`
+    expect column(ann.get("/searches"), "query")
+      == "invoices or refunds faq faq mobile false mobile"
+    expect results(ann, searches[0]) == "invoice refund tax"
+    expect results(ann, searches[1]) == "app invoice"
+
+    for refused in [
+      commit(olive, change, reviewed),
+      lee.get("{change}/trial"),
+      lee.put(change, change_body([retire("faq")])),
+      lee.delete(change),
+      place(lee, change, "tax", "billing", "refunds"),
+      lee.delete("{change}/placements/tax/billing"),
+    ] {
+      expect refused.text_at("error") == "already_committed"
+    }
+  })
+}
+
+test "a retired tag can't get back in" {
+  with_server(() => {
+    Example { lee, ann, change, .. } = set_up_example()
+    (olive, other) = (log_in_as_owner(), submit(lee, [retire("legacy")]))
+    reviewed = review(olive, change)
+    expect commit(olive, other, review(olive, other)).status() == 200
+    for refused in [
+      lee.post("/tags", `{"name":"legacy"}`),
+      put_article(lee, "app", "The app", "legacy"),
+      ann.post("/searches", search_body("not legacy")),
+      lee.post("/changes", change_body([merge("faq", "legacy")])),
+      commit(olive, change, reviewed),
+    ] {
+      expect refused.text_at("error") == "retired_tag"
+    }
+  })
+}
+
+type Edit = placement | steps | gained_article | new_article | new_search | edited_search | harmless
+
+test "a review is void once its outcome changes, and not before" {
+  made = each(Edit.all)
+  with_server(() => {
+    Example { lee, ann, change, searches } = set_up_example()
+    olive = log_in_as_owner()
+    _ = place(lee, change, "tax", "billing", "invoices")
+    reviewed = review(olive, change)
+    match made {
+      :placement => _ = place(lee, change, "tax", "billing", "refunds")
+      :steps => _ = lee.put(change, change_body([retire("legacy")]))
+      // This isn't retagged, but "mobile and legacy" would now gain it.
+      :gained_article => _ = put_article(lee, "plain", "About us", "mobile")
+      :new_article => _ = put_article(lee, "new", "New", "questions")
+      :new_search => _ = save_search(ann, "not faq")
+      :edited_search => _ = ann.put("/searches/{searches[5]}", search_body("questions"))
+      :harmless => {
+        _ = put_article(lee, "about", "Who we are", "")
+        _ = save_search(ann, "not billing")
+      }
+    }
+
+    reply = commit(olive, change, reviewed)
+    if made is :harmless {
+      expect reply.status() == 200
+    } else {
+      expect reply.text_at("error") == "stale_review"
+      expect commit(olive, change, review(olive, change)).status() == 200
+    }
+  })
+}
+
 test "only an owner gives out roles, and they apply at once" {
   with_server(() => {
     (olive, lee) = (log_in_as_owner(), sign_up("lee"))
@@ -256,6 +338,9 @@ fn with_articles(scenario: fn()) {
     change = submit(olive, steps)
     _ = olive.put(change, change_body(steps))
     _ = place(olive, change, "quit", "d", "x y")
+    add_tags(olive, "f")
+    other = submit(olive, [retire("f")])
+    _ = commit(olive, other, review(olive, other))
     scenario()
   })
 }

@@ -53,7 +53,7 @@ fn place(
   new: NewPlacement,
 ) -> Response {
   database.write(request, caller, (state, _) => {
-    all_halves = error.found(state.changes.get(id)).halves()
+    all_halves = state.open_change(id).halves()
     tags = error.found(state.articles.get(article)).tags
     halves = all_halves.get(tag) else fail cannot_place(`this change doesn't split {tag}`, tag)
     if not tags.has(tag) { fail cannot_place(`that article isn't tagged {tag}`, tag) }
@@ -73,6 +73,7 @@ fn cannot_place(sentence: Literal, tag: Str) -> error.Error {
 
 fn unplace(caller: Staff<Text>, request: Request, id: Str, article: Str, tag: Str) -> Response {
   database.write(request, caller, (state, _) => {
+    _ = state.open_change(id)
     var placed = error.found(state.placements.get((id, article)))
     _ = error.found(placed.swap_remove(tag))
     state.set_placements(id, article, placed)

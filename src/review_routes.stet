@@ -1,7 +1,10 @@
-// The routes by which staff review a change.
+// The routes by which staff review a change, and an owner commits it.
+import error
 import json { Json }
-import server/http { Request, Staff }
+import server/http { Request, Response, Staff }
 import server/verbs { Verbs }
+import ./access { Owner }
+import ./change_routes
 import ./paging { Wanted }
 import ./report { ArticleReport, SearchReport, Totals }
 import ./restructure { try_change }
@@ -14,9 +17,12 @@ pub fn add_routes(edit router: http.Router<Text>) {
   router.read("GET /changes/:id/trial/rewritten", list_rewritten)
   router.read("GET /changes/:id/trial/retagged", list_retagged)
   router.read("GET /changes/:id/trial/unplaced", list_unplaced)
+  router.write("POST /changes/:id/commit", commit)
 }
 
+// `review` is the trial's fingerprint, which an owner sends back to commit it.
 data Summary is Json {
+  review: Text,
   is_blocked: Bool,
   retired_tags: List<Text>,
   new_tags: List<Text>,
@@ -27,6 +33,7 @@ fn summarize(_: Staff<Text>, request: Request, id: Str) -> Summary {
   database.read(request, state => {
     trial = try_change(state, id)
     Summary {
+      review: report.fingerprint(trial),
       is_blocked: trial.is_blocked(),
       retired_tags: trial.plan.retired_tags(),
       new_tags: restructure.new_tags(state, trial),
@@ -35,8 +42,17 @@ fn summarize(_: Staff<Text>, request: Request, id: Str) -> Summary {
   })
 }
 
-// `next` is the id of the page's last item.
-data TrialPage<T> { items: List<T>, next: Text? }
+data Approval is Json { review: Text }
+
+fn commit(owner: Owner, request: Request, id: Str, approval: Approval) -> Response {
+  database.write(request, owner.caller, (state, tx) => {
+    restructure.commit(edit state, id, approval.review, tx.user_id, tx.now)
+    http.json_of(200, change_routes.view(id, error.found(state.changes.get(id))))
+  })
+}
+
+// `next` is the id of the page's last item. Pages that have the same `review` belong together.
+data TrialPage<T> { review: Text, items: List<T>, next: Text? }
 TrialPage<T: Json> is Json { writes_null = true }
 
 fn list_affected(
@@ -95,18 +111,19 @@ fn page_of_searches(
   wanted: Wanted,
   is_listed: fn(SearchTrial) -> Bool,
 ) -> TrialPage<SearchReport> {
+  review = report.fingerprint(trial)
   var items = List<SearchReport>(), ids = 0
   for position, search in trial.searches {
     if search.id <= wanted.from or not is_listed(search) { continue }
     if items.size == wanted.limit or ids >= ids_per_page {
-      return TrialPage { items, next: items.last()?.id }
+      return TrialPage { review, items, next: items.last()?.id }
     }
 
     ids += search.distance()
     items.push(report.of_search(trial, position))
   }
 
-  TrialPage { items, next: none }
+  TrialPage { review, items, next: none }
 }
 
 fn page_of_articles(
@@ -114,12 +131,13 @@ fn page_of_articles(
   wanted: Wanted,
   is_listed: fn(ArticleTrial) -> Bool,
 ) -> TrialPage<ArticleReport> {
+  review = report.fingerprint(trial)
   var items = List<ArticleReport>()
   for article in trial.articles {
     if article.id <= wanted.from or not is_listed(article) { continue }
-    if items.size == wanted.limit { return TrialPage { items, next: items.last()?.id } }
+    if items.size == wanted.limit { return TrialPage { review, items, next: items.last()?.id } }
     items.push(report.of_article(article))
   }
 
-  TrialPage { items, next: none }
+  TrialPage { review, items, next: none }
 }

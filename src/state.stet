@@ -1,8 +1,9 @@
 // The stored data, and the rules that it follows. Rows are kept in memory, and each change is
 // synced to a log on disk before its response is sent.
+import error
 import server/saved_state { Tx }
 import server/store
-import ./access { librarian_rank }
+import ./access { librarian_rank, owner_rank }
 import ./article { Article }
 import ./change { Change }
 import ./plan { Placements }
@@ -55,6 +56,15 @@ pub fn State.require_not_retired(self, tag: Str) {
   if @tags.get(tag) is some(:retired) { fail refusals.retired_tag(tag) }
 }
 
+pub fn State.open_change(self, id: Str) -> Change {
+  change = error.found(@changes.get(id))
+  if change.committed is not none {
+    fail error.conflict("that change has been committed", code: "already_committed")
+  }
+
+  change
+}
+
 pub fn State.set_placements(edit self, change: Str, article: Str, take placed: Placements) {
   if placed.is_empty() {
     @placements.remove((change, article))
@@ -96,59 +106,94 @@ pub State is saved_state.Stored {
   // This runs after every change, whichever route made it. If a rule is broken, nothing is saved.
   fn rules(before: State, after: State, edit tx: Tx) {
     // A new table won't compile until it's listed here.
-    State { tags, articles, searches, changes, placements } = after
+    State { tags: _, articles: _, searches: _, changes: _, placements: _ } = after
 
-    is_staff = tx.role >= librarian_rank
-    tx.guard_rule("only staff change tags", tags.all_changes(before.tags, (_, _, _) => is_staff))
-    by_staff = articles.all_changes(before.articles, (_, _, _) => is_staff)
-    tx.guard_rule("only staff change articles", by_staff)
-
-    proposed_by_staff = changes.all_changes(before.changes, (_, _, _) => is_staff)
-      and placements.all_changes(before.placements, (_, _, _) => is_staff)
-    tx.guard_rule("only staff propose changes", proposed_by_staff)
-
-    has_active_tags = articles.all_new_values(
-      before.articles,
-      article => article.tags,
-      names => names.all(tag => after.is_active(tag)),
-    )
-    tx.guard_rule("an article is only given active tags", has_active_tags)
-
-    by_its_reader = searches.all_old_rows(before.searches, search => search.reader == tx.user_id)
-      and searches.all_new_values(before.searches, search => search.reader, id => id == tx.user_id)
-    tx.guard_rule("only its reader changes a search", by_its_reader)
-
-    names_active_tags = searches.all_new_values(
-      before.searches,
-      search => search.query,
-      query => query.terms().all(tag => after.is_active(tag)),
-    )
-    tx.guard_rule("a search is only given active tags", names_active_tags)
-
-    tx.guard_rule(
-      "the vocabulary has a limit",
-      tags.size() <= max_tags,
-      message: "There can be at most 10,000 tags, counting retired ones.",
-    )
-    tx.guard_rule(
-      "the articles have a limit",
-      articles.size() <= max_articles,
-      message: "There can be at most 10,000 articles.",
-    )
-    tx.guard_rule(
-      "the searches have a limit",
-      searches.size() <= max_searches,
-      message: "There can be at most 10,000 saved searches.",
-    )
-    tx.guard_rule(
-      "each reader's searches have a limit",
-      searches.count_by(it => it.reader, tx.user_id) <= max_searches_per_reader,
-      message: "You can save at most 100 searches.",
-    )
-    tx.guard_rule(
-      "the changes have a limit",
-      changes.size() <= max_changes,
-      message: "There can be at most 10,000 changes.",
-    )
+    guard_roles(before, after, edit tx)
+    guard_retirement(before, after, edit tx)
+    guard_limits(after, edit tx)
   }
+}
+
+fn guard_roles(before: State, after: State, edit tx: Tx) {
+  State { tags, articles, searches, changes, placements } = after
+
+  is_staff = tx.role >= librarian_rank
+  by_staff = tags.all_changes(before.tags, (_, _, _) => is_staff)
+    and articles.all_changes(before.articles, (_, _, _) => is_staff)
+    and changes.all_changes(before.changes, (_, _, _) => is_staff)
+    and placements.all_changes(before.placements, (_, _, _) => is_staff)
+  tx.guard_rule("readers change nothing but searches", by_staff)
+
+  is_commit = not changes.all_changes(before.changes, (_, _, change) => change?.committed is none)
+  tx.guard_rule("only an owner commits", not is_commit or tx.role >= owner_rank)
+
+  is_final = changes.all_old_rows(before.changes, change => change.committed is none)
+  tx.guard_rule("a committed change is final", is_final)
+  tx.guard_rule("only a commit retires a tag", is_commit or not retires_a_tag(before, after))
+
+  by_its_reader = searches.all_changes(before.searches, (_, old_search, new_search) => {
+    match (old_search, new_search) {
+      (some(was), some(now)) => was.reader == now.reader and (is_commit or was.reader == tx.user_id)
+      (some(search), none) | (none, some(search)) => search.reader == tx.user_id
+      (none, none) => true
+    }
+  })
+
+  tx.guard_rule("only its reader changes a search, unless a commit rewrites it", by_its_reader)
+}
+
+fn retires_a_tag(before: State, after: State) -> Bool {
+  not after.tags.all_changes(before.tags, (_, _, status) => status is some(:active))
+}
+
+fn guard_retirement(before: State, after: State, edit tx: Tx) {
+  stays_retired = after.tags.all_changes(before.tags, (_, old_status, new_status) => {
+    old_status is not some(:retired) and new_status is not none
+  })
+
+  tx.guard_rule("a tag is never forgotten, or brought back", stays_retired)
+
+  // A retirement can break the rule in rows that weren't edited, so then all of them count as new.
+  checked = if retires_a_tag(before, after) { State {} } else { before }
+  in_articles = after.articles.all_changes(checked.articles, (_, _, article) => {
+    (article else return true).tags.all(tag => after.is_active(tag))
+  })
+
+  tx.guard_rule("articles have only active tags", in_articles)
+
+  in_searches = after.searches.all_new_values(
+    checked.searches,
+    search => search.query,
+    query => query.terms().all(tag => after.is_active(tag)),
+  )
+  tx.guard_rule("searches name only active tags", in_searches)
+}
+
+fn guard_limits(after: State, edit tx: Tx) {
+  State { tags, articles, searches, changes, .. } = after
+  tx.guard_rule(
+    "the vocabulary has a limit",
+    tags.size() <= max_tags,
+    message: "There can be at most 10,000 tags, counting retired ones.",
+  )
+  tx.guard_rule(
+    "the articles have a limit",
+    articles.size() <= max_articles,
+    message: "There can be at most 10,000 articles.",
+  )
+  tx.guard_rule(
+    "the searches have a limit",
+    searches.size() <= max_searches,
+    message: "There can be at most 10,000 saved searches.",
+  )
+  tx.guard_rule(
+    "each reader's searches have a limit",
+    searches.count_by(it => it.reader, tx.user_id) <= max_searches_per_reader,
+    message: "You can save at most 100 searches.",
+  )
+  tx.guard_rule(
+    "the changes have a limit",
+    changes.size() <= max_changes,
+    message: "There can be at most 10,000 changes.",
+  )
 }

@@ -1,6 +1,7 @@
 // These tests break each rule in `State.rules` on purpose. The routes never do, so nothing else
 // would notice if a rule were weakened or removed.
-import ./access { owner_rank }
+import ./change { Receipt }
+import ./report { Totals }
 import ./plan { Side }
 
 fn example() -> State {
@@ -116,4 +117,56 @@ test "a withdrawn change's placements are deleted, and no others are" {
 
   state.remove_change("1")
   expect state.placements.all().keys() == [("10", "pay")]
+}
+
+fn record_commit(edit state: State) {
+  totals = Totals { retagged: 0, unplaced: 0, rewritten: 0, affected: 0 }
+  committed = Receipt { by: "ann", at: Moment.epoch(), totals }
+  state.changes.put("done", Change { author: "ann", note: "", steps: [], committed })
+}
+
+test "only an owner commits, and only a commit retires a tag" {
+  expect is_allowed(owner_rank, state => record_commit(edit state))
+  expect not is_allowed(librarian_rank, state => record_commit(edit state))
+  expect not is_allowed(owner_rank, state => state.tags.put("unused", :retired))
+}
+
+test "a committed change is final" {
+  var before = example(), tx = saved_state.fake_tx("ann", Moment.epoch(), owner_rank)
+  record_commit(edit before)
+  var after = copy before
+  after.remove_change("done")
+  saved_state.run_rules(before, after, edit tx)
+  expect tx.broken_rule is not none
+}
+
+test "a commit may rewrite a search, but not take or delete it" {
+  (reader, is_deleted) = each(("bo", false), ("ann", false), ("bo", true))
+  is_accepted = is_allowed(owner_rank, state => {
+    record_commit(edit state)
+    state.tags.put("new", :active)
+    state.searches.put("bo's", search_for("new", reader))
+    if is_deleted { state.searches.remove("bo's") }
+  })
+
+  expect is_accepted == (reader == "bo" and not is_deleted)
+}
+
+test "a tag is never forgotten, or brought back" {
+  expect not is_allowed(owner_rank, state => state.tags.put("legacy", :active))
+  expect not is_allowed(owner_rank, state => state.tags.remove("legacy"))
+}
+
+test "a commit can't leave a retired tag in an article or a search" {
+  (retags, rewrites) = (each(true, false), each(true, false))
+  var before = example(), tx = saved_state.fake_tx("ann", Moment.epoch(), owner_rank)
+  before.articles.put("pay", tagged("billing"))
+  var after = copy before
+  record_commit(edit after)
+  after.tags.put("billing", :retired)
+  after.tags.put("new", :active)
+  if retags { after.articles.put("pay", tagged("new")) }
+  if rewrites { after.searches.put("bo's", search_for("new", "bo")) }
+  saved_state.run_rules(before, after, edit tx)
+  expect (tx.broken_rule is none) == (retags and rewrites)
 }
