@@ -12,12 +12,16 @@ import ./state { database }
 import ./trial { ArticleTrial, SearchTrial, Trial }
 
 pub fn add_routes(edit router: http.Router<Text>) {
-  router.read("GET /changes/:id/trial", summarize)
-  router.read("GET /changes/:id/trial/affected", list_affected)
-  router.read("GET /changes/:id/trial/rewritten", list_rewritten)
-  router.read("GET /changes/:id/trial/retagged", list_retagged)
-  router.read("GET /changes/:id/trial/unplaced", list_unplaced)
-  router.write("POST /changes/:id/commit", commit)
+  // A trial copies every article and search. A commit runs one while other writers wait, since
+  // nothing may be edited between checking it and saving it.
+  router.with(http.Options { memory: 1 << 30, cpu: 20s }, group => {
+    group.read("GET /changes/:id/trial", summarize)
+    group.read("GET /changes/:id/trial/affected", list_affected)
+    group.read("GET /changes/:id/trial/rewritten", list_rewritten)
+    group.read("GET /changes/:id/trial/retagged", list_retagged)
+    group.read("GET /changes/:id/trial/unplaced", list_unplaced)
+    group.write("POST /changes/:id/commit", commit)
+  })
 }
 
 // `review` is the trial's fingerprint, which an owner sends back to commit it.

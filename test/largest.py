@@ -1,0 +1,150 @@
+#!/usr/bin/env python3
+"""Fills the built server to its limits, commits a change that touches every article and search,
+kills the server, and checks what it kept."""
+import http.client
+import json
+import os
+import random
+import subprocess
+import threading
+import time
+from concurrent.futures import ThreadPoolExecutor
+
+ARTICLES, READERS, SEARCHES_EACH = 10_000, 100, 100
+OWNER = {"name": "olive", "password": "olive password"}
+connections = threading.local()
+rng = random.Random(1)
+
+
+def start():
+    settings = {"OWNER_NAME": OWNER["name"], "OWNER_PASSWORD": OWNER["password"]}
+    server = subprocess.Popen(
+        [os.environ["PROGRAM"]],
+        env=os.environ | settings,
+        stdout=subprocess.PIPE,
+        stderr=open("server.log", "a"),
+    )
+    assert server.stdout.readline(), "the server didn't start"
+    connections.open = None
+    return server
+
+
+def call(token, method, path, body=None, status=200):
+    if not getattr(connections, "open", None):
+        connections.open = http.client.HTTPConnection("127.0.0.1", int(os.environ["PORT"]), 120)
+    headers = {"content-type": "application/json"}
+    if token:
+        headers["authorization"] = f"Bearer {token}"
+    connections.open.request(method, path, body and json.dumps(body), headers)
+    reply = connections.open.getresponse()
+    text = reply.read()
+    assert reply.status == status, (method, path, reply.status, text[:300])
+    return json.loads(text) if text else None
+
+
+def timed(token, method, path, body=None, status=200):
+    began = time.monotonic()
+    reply = call(token, method, path, body, status)
+    print(f"{time.monotonic() - began:.2f} s  {method} {path}", flush=True)
+    return reply
+
+
+def in_parallel(work, items, threads=16):
+    with ThreadPoolExecutor(threads) as pool:
+        return list(pool.map(work, items))
+
+
+def names(kind, count):
+    return [f"{kind}-{i}-".ljust(40, "x") for i in range(count)]
+
+
+SPLIT, MERGED, RETIRED = names("split", 80), names("merged", 200), names("retired", 200)
+USED = SPLIT + MERGED[:4] + RETIRED[:4]
+
+
+def longest_query():
+    """64 words, of which 32 are tags."""
+    tags = rng.sample(USED, 31) + RETIRED[:1]
+    return "not " + " or ".join(f"({a} and {b})" for a, b in zip(tags[::2], tags[1::2]))
+
+
+def fill(owner):
+    tags = SPLIT + MERGED + RETIRED
+    tags += names("spare", 10_000 - len(tags) - 2 * len(SPLIT) - 1)
+    in_parallel(lambda tag: call(owner, "POST", "/tags", {"name": tag}, 201), tags)
+
+    def article(i):
+        title = " ".join(f"{rng.randrange(1296):x}" for _ in range(100))[:300]
+        return f"/articles/{i:080}", {"title": title, "tags": rng.sample(USED, 20)}
+
+    articles = [article(i) for i in range(ARTICLES)]
+    in_parallel(lambda each: call(owner, "PUT", *each, 201), articles)
+    call(owner, "PUT", *article(ARTICLES), 409)
+
+    logins = [{"name": f"reader{i}", "password": "a long password"} for i in range(READERS)]
+    readers = in_parallel(lambda login: call(None, "POST", "/join", login)["token"], logins, 2)
+    searches = [
+        (reader, "POST", "/searches", {"name": "n" * 200, "query": longest_query()}, 201)
+        for _ in range(SEARCHES_EACH)
+        for reader in readers
+    ]
+    in_parallel(lambda each: call(*each), searches)
+    call(owner, "POST", "/searches", {"name": "one too many", "query": "true"}, 409)
+    return readers[0]
+
+
+def steps():
+    """Every article takes both halves of each split, once the whole condition has been tried."""
+    condition = " or ".join(f"title:missing{i:024}" for i in range(31)) + " or true"
+    halves = zip(SPLIT, names("first", len(SPLIT)), names("second", len(SPLIT)))
+    return [
+        {
+            "type": "split",
+            "tag": tag,
+            "first": {"tag": first, "when": condition},
+            "second": {"tag": second, "when": condition},
+        }
+        for tag, first, second in halves
+    ] + [{"type": "merge", "from": MERGED, "into": "merged"}] + [
+        {"type": "retire", "tag": tag} for tag in RETIRED
+    ]
+
+
+def results(reader, search):
+    found, cursor = set(), ""
+    while cursor is not None:
+        page = call(reader, "GET", f"/searches/{search}/articles?limit=1000&from={cursor}")
+        found.update(article["id"] for article in page["items"])
+        cursor = page["next"]
+    return found
+
+
+server = start()
+try:
+    owner = call(None, "POST", "/login", OWNER)["token"]
+    reader = fill(owner)
+    change = "/changes/" + timed(owner, "POST", "/changes", {"steps": steps()}, 201)["id"]
+
+    trial = timed(owner, "GET", f"{change}/trial")
+    totals = trial["totals"]
+    assert (totals["retagged"], totals["rewritten"], totals["unplaced"]) == (10_000, 10_000, 0)
+    assert len(timed(owner, "GET", f"{change}/trial/retagged?limit=1000")["items"]) == 1000
+    affected = timed(owner, "GET", f"{change}/trial/affected?limit=1000")
+    assert 0 < len(affected["items"]) < 1000 and affected["next"] == affected["items"][-1]["id"]
+
+    own = {search["id"] for search in timed(reader, "GET", "/searches")["items"]}
+    listed = next(search for search in affected["items"] if search["id"] in own)
+    before = results(reader, listed["id"])
+    timed(owner, "POST", f"{change}/commit", {"review": trial["review"]})
+
+    server.kill()
+    server.wait()
+    server = start()
+    after = results(reader, listed["id"])
+    assert (sorted(after - before), sorted(before - after)) == (listed["gained"], listed["lost"])
+    assert timed(reader, "GET", "/tags")["retired"] == sorted(SPLIT + MERGED + RETIRED)
+
+    server.terminate()
+    assert server.wait(30) == 0, "the server didn't stop cleanly"
+finally:
+    server.kill()
