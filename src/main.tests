@@ -2,13 +2,15 @@
 import json
 import server/access_test { Customer }
 import server/request_search
-import server/scenarios { TestClient, anonymous, day, kill, start, wait }
+import server/scenarios { Reply, TestClient, anonymous, day, kill, start, wait }
 import server/two_worlds
 import ./clients {
   add_tags, commit, review, place, split, change_body, make_librarian, merge, retire, submit,
   column, results, save_search, search_body, put_article, log_in, log_in_as_owner, owner_settings,
   role_path, sign_up,
 }
+import ./model { Action, Paper, Proposal }
+import ./samples { Letter, Shape }
 
 with scenarios
 
@@ -294,6 +296,64 @@ test "a review is void once its outcome changes, and not before" {
     } else {
       expect reply.text_at("error") == "stale_review"
       expect commit(olive, change, review(olive, change)).status() == 200
+    }
+  })
+}
+
+fn texts_at(reply: Reply, path: Str) -> List<Text> { json.decode<List<Text>>(reply.json_at(path)) }
+
+fn found_by(reader: TestClient, search: Str) -> List<Text> {
+  results(reader, search).words().map<Text>(id => id)
+}
+
+test "any change does what the model does, and just what its trial showed" (
+  papers: [Paper; 6],
+  shapes: [Shape; 5],
+  actions: List<(Letter, Action)>,
+) {
+  set_time_limit(120s)
+  proposal = Proposal { actions: Map.of_pairs(actions.first_items(3)) }
+  with_server(() => {
+    olive = log_in_as_owner()
+    add_tags(olive, "a b c d e")
+    submitted = olive.post("/changes", change_body(proposal.steps()))
+    expect submitted.status() == if proposal.is_valid() { 201 } else { 400 }
+    if not proposal.is_valid() { return }
+
+    for i, paper in papers { _ = put_article(olive, "{i}", "Paper", paper.tags()) }
+    searches = shapes.map(shape => save_search(olive, model.spelled(model.pruned(shape))))
+    change = "/changes/{submitted.text_at("id")}"
+    for i, paper in papers {
+      for (tag, halves) in proposal.retag(paper).placed {
+        expect commit(olive, change, review(olive, change)).text_at("error") == "unplaced_articles"
+        expect unplaced(olive, change).starts_with("{i}")
+        expect place(olive, change, "{i}", tag, halves).status() == 204
+      }
+    }
+
+    affected = olive.get("{change}/trial/affected")
+    expect commit(olive, change, affected.text_at("review")).status() == 200
+
+    expect texts_at(olive.get("/tags"), "retired") == proposal.retired()
+    for i, paper in papers {
+      expect texts_at(olive.get("/articles/{i}"), "tags") == proposal.retag(paper).tags
+    }
+
+    for i, search in searches {
+      query = olive.get("/searches/{search}").text_at("query")
+      expect not query.split_in(ascii_set("() ")).any(word => proposal.retired().has(word))
+
+      before = List
+        .filled_by(papers.size, at => at)
+        .filter(at => model.is_match(model.pruned(shapes[i]), papers[at]))
+        .map(at => "{at}")
+      after = found_by(olive, search)
+      listed_at = column(affected, "id").words().list().find(search)
+      expect (listed_at is none) == (after == before)
+      if listed_at is some(at) {
+        expect texts_at(affected, "items.{at}.gained") == after.filter(id => not before.has(id))
+        expect texts_at(affected, "items.{at}.lost") == before.filter(id => not after.has(id))
+      }
     }
   })
 }
