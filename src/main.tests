@@ -1,5 +1,6 @@
 // These tests run the real server on a simulated network, disk and clock.
 import json
+import tasks
 import server/access_test { Customer }
 import server/request_search
 import server/scenarios { Reply, TestClient, anonymous, day, kill, start, wait }
@@ -298,6 +299,50 @@ test "a review is void once its outcome changes, and not before" {
       expect commit(olive, change, review(olive, change)).status() == 200
     }
   })
+}
+
+// `simulate` runs this many times, with the server's tasks in a different order each time.
+test "edits that race a commit are either reviewed or refused" {
+  with_server(() => {
+    Example { lee, ann, change, .. } = set_up_example()
+    olive = log_in_as_owner()
+    _ = place(lee, change, "tax", "billing", "invoices")
+    reviewed = review(olive, change)
+    statuses = simulate(only: [], () => tasks.map_index(4, i => match i {
+      0 | 1 => commit(olive, change, reviewed).status()
+      2 => ann.post("/searches", search_body("questions")).status()
+      else => put_article(lee, "late", "Late", "billing").status()
+    }))
+
+    // Either edit would void the review, and a commit retires the tags that they both use.
+    expect statuses == [200, 409, 409, 409]
+      or statuses == [409, 200, 409, 409]
+      or statuses == [409, 409, 201, 201]
+  })
+}
+
+// This runs many times, each with a different fault: a crash, a power loss, a full disk or a failed
+// sync, at each write and sync in turn.
+test "whatever fails, a commit is saved whole or not at all" {
+  with_server(() => {
+    Example { lee, ann, change, .. } = set_up_example()
+    olive = log_in_as_owner().with_header("idempotency-key", "the commit")
+    _ = place(lee, change, "tax", "billing", "invoices")
+    (reviewed, before) = (review(olive, change), everything(ann))
+    reply = simulate(() => commit(olive, change, reviewed))
+
+    (is_saved, seen) = (lee.get(change).json_at("committed") != "null", everything(ann))
+    if reply.end is :status(200) { expect is_saved }
+
+    // An owner who got no reply tries again.
+    expect commit(olive, change, reviewed).status() == 200
+    after = everything(ann)
+    expect after != before and seen == if is_saved { after } else { before }
+  })
+}
+
+fn everything(reader: TestClient) -> List<Text> {
+  ["/tags", "/articles", "/searches"].map(path => reader.get(path).body)
 }
 
 fn texts_at(reply: Reply, path: Str) -> List<Text> { json.decode<List<Text>>(reply.json_at(path)) }
