@@ -13,6 +13,7 @@ pub fn add_routes(edit router: http.Router<Text>) {
   router.write("POST /logout", log_out)
   router.read("GET /members", list_members)
   router.write("PUT /members/:id/role", set_role)
+  router.write("DELETE /members/:id", remove)
 
   // These hash a password, so they get a longer time limit.
   router.with(members.slow, group => {
@@ -66,5 +67,18 @@ fn set_role(owner: Owner, request: Request, id: Str, new: NewRole) -> Response {
     members.set_role(edit tx, id, new.role.rank, members.allowed_by_app(), database)
     tx.withhold_stored_responses(id)
     http.json_of(200, view(error.found(tx.members.get(id))))
+  })
+}
+
+// Anyone may join, so an owner needs a way to be rid of a reader who fills the service with
+// searches, or keeps voiding a review by editing them.
+fn remove(owner: Owner, request: Request, id: Str) -> Response {
+  database.write(request, owner.caller, (_, tx) => {
+    if id == tx.user_id {
+      fail error.conflict("you can't remove yourself here", code: "own_account")
+    }
+
+    members.remove_account(edit tx, id, members.allowed_by_app(), database)
+    http.empty(204)
   })
 }

@@ -3,7 +3,7 @@ import json
 import tasks
 import server/access_test { Customer }
 import server/request_search
-import server/scenarios { Reply, TestClient, anonymous, day, kill, start, wait }
+import server/scenarios { Reply, TestClient, anonymous, becomes_true, day, kill, start, wait }
 import server/two_worlds
 import ./clients {
   add_tags, commit, review, place, split, change_body, make_librarian, merge, retire, submit,
@@ -419,6 +419,19 @@ test "only an owner gives out roles, and they apply at once" {
 
     expect olive.put(own_role, `{"role":"reader"}`).text_at("error") == "own_role"
     expect olive.put("/members/nobody/role", `{"role":"reader"}`).status() == 404
+  })
+}
+
+test "an owner removes a reader, whose searches go too" {
+  with_server(() => {
+    Example { lee, ann, change, .. } = set_up_example()
+    (olive, member) = (log_in_as_owner(), role_path("ann").trim_suffix("/role"))
+    expect lee.delete(member).status() == 403
+    expect olive.delete(role_path("olive").trim_suffix("/role")).text_at("error") == "own_account"
+    expect olive.delete(member).status() == 204
+    expect olive.delete(member).status() == 404
+    expect ann.get("/searches").status() == 401
+    expect becomes_true(1m, () => lee.get("{change}/trial").int_at("totals.rewritten") == 0)
   })
 }
 
