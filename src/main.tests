@@ -76,6 +76,21 @@ test "a reader saves a search, runs it, edits it and deletes it" {
   })
 }
 
+test "the deepest search survives a split and a restart" {
+  with_server(() => {
+    olive = log_in_as_owner()
+    add_tags(olive, List.filled_by(27, i => "t{i}").join(" "))
+    levels = List.filled_by(12, i => "t{2 * i} or t{2 * i + 1} and (").join("")
+    search = save_search(olive, levels + "t24 or t25 and t26" + ")".repeat(12))
+    change = submit(olive, [split("t26", "x", "true", "y", "false")])
+    expect commit(olive, change, review(olive, change)).status() == 200
+
+    kill()
+    start([])
+    expect olive.get("/searches/{search}").text_at("query").contains("t25 and (x or y)")
+  })
+}
+
 test "a search is refused if it's malformed or names anything but an active tag" {
   with_server(() => {
     ann = sign_up("ann")

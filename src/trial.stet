@@ -2,7 +2,7 @@
 import bitset { BitSet }
 import ./article { Article }
 import ./index { Index }
-import ./plan { Placements, Plan, needs_placing }
+import ./plan { Placements, Plan, gives, needs_placing }
 import ./query { Query, holds, mentions }
 import ./rewrite { Reading, rewrite }
 import ./search { Search }
@@ -79,6 +79,22 @@ pub fn run(take plan: Plan, candidates: [Candidate], saved: [(Text, Search)]) ->
       result.articles[i].unplaced.has(tag)
         == (candidate.article.tags.has(tag)
           and needs_placing(old plan, tag, candidate.article.terms(), candidate.placed))
+    }
+  }
+
+  claim every i, candidate in candidates {
+    every next: Text {
+      result.articles[i].tags.has(next) == any tag in candidate.article.tags {
+        gives(old plan, tag, next, candidate.article.terms(), candidate.placed)
+      }
+    }
+  }
+
+  // A search is rewritten in another way only if the strict one would change its results.
+  claim every search in result.searches {
+    strict = rewrite(old plan, search.before.query, :strict)
+    search.query == strict or any article in result.articles {
+      holds(strict, article.tags) != holds(search.before.query, article.before.tags)
     }
   }
 
