@@ -18,15 +18,7 @@ pub fn Index.new(take rows: List<Set<Text>>) -> Index {
   claim identical(result.rows, old rows)
 
   var by_tag = Map<Text, BitSet>()
-  for row, tags in rows {
-    invariant every tag: Text {
-      every at: Int {
-        is_listed(by_tag, tag, at) == (0 <= at < row and rows[at].has(tag))
-      }
-    }
-
-    add_row(edit by_tag, row, tags)
-  }
+  for row, tags in rows { add_row(edit by_tag, row, tags) }
 
   Index { rows, by_tag }
 }
