@@ -21,3 +21,27 @@ SPEC.md is silent on these. Each has the answer that the service gives today.
 4. Only an owner commits, and what's committed is what they reviewed, all of it or none.
 5. Simplifying my search never changes which articles it matches.
 6. No other reader sees or changes my saved searches.
+
+## Other rules
+- A change's steps all happen at once. A tag is merged, split or retired by one step at most, and
+  nothing may lead to a tag that the change retires.
+- A merge or a split may lead to a new name or to an active tag. A split may keep the old name for
+  one half. New names join the vocabulary at the commit, even if no article takes them.
+- A search is rewritten and simplified only if it names a tag that's merged, split or retired.
+- Until an article is placed, the trial shows it with neither half.
+- A placement overrules the conditions. It lasts until its article or change is deleted, or a
+  revision renames or swaps the split's halves.
+- A review is void once a tag's fate, an affected search, or an article that's retagged, gained or
+  lost is different. Other edits leave it valid.
+- Several changes may be open. One that names a tag which has since been retired has to be revised.
+- A committed change keeps its steps, who committed it, when, and its totals. Its lists of gains and
+  losses aren't kept, and readers aren't notified.
+- Staff see a search's name and query in a trial, but not whose it is.
+- An owner can't change their own role. A member's searches are deleted with their account.
+- A tag's name is 1 to 40 of a-z, 0-9, `-` and `_`, and not a keyword of queries. An article's id is
+  1 to 80 letters, digits, `-` and `_`.
+- An article is sent with at most 20 tags and a title of 300 bytes. A query is sent with at most 64
+  words, nested 12 deep. A split may take either past its limit, and it then still works, but has
+  to be shortened to be sent again.
+- A reader has at most 100 searches. A change is at most 256 KiB as it's sent, and its commit is
+  refused if it would write over 64 MiB.
