@@ -43,9 +43,22 @@ pub fn Plan.new(take fates: Map<Text, Fate>) -> Plan {
 }
 
 // A tag outlives a merge into itself, and a split of which it's one half.
-pub fn Plan.retires(self, tag: Str) -> Bool { not successors(@fates, tag).has(tag) }
+pub fn Plan.retires(self, tag: Str) -> Bool {
+  claim result == match @fates.get(tag) {
+    none => false
+    some(:merged(into)) => into != tag
+    some(:split(first, second)) => first.tag != tag and second.tag != tag
+    some(:dropped) => true
+  }
 
-pub fn Plan.retired_tags(self) -> List<Text> { @fates.keys().filter(tag => @retires(tag)).sorted() }
+  not successors(@fates, tag).has(tag)
+}
+
+pub fn Plan.retired_tags(self) -> List<Text> {
+  claim every tag: Text { result.has(tag) == @retires(tag) }
+
+  @fates.keys().filter(tag => @retires(tag)).sorted()
+}
 
 // The tags that something is merged or split into.
 pub fn Plan.targets(self) -> List<Text> {
