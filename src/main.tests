@@ -336,6 +336,24 @@ test "edits that race a commit are either reviewed or refused" {
   })
 }
 
+// The same race in a shorter scene, so that more orders are tried.
+test "a search that races a commit never keeps a retired tag" {
+  with_server(() => {
+    olive = log_in_as_owner()
+    add_tags(olive, "old")
+    change = submit(olive, [retire("old")])
+    reviewed = review(olive, change)
+    statuses = simulate(only: [], () => tasks.map_index(2, i => match i {
+      0 => commit(olive, change, reviewed).status()
+      else => olive.post("/searches", search_body("old")).status()
+    }))
+
+    // With no articles the search isn't affected, so it's either rewritten or refused.
+    expect statuses == [200, 201] or statuses == [200, 409]
+    expect column(olive.get("/searches"), "query") == if statuses[1] == 201 { "false" } else { "" }
+  })
+}
+
 // This runs many times, each with a different fault: a crash, a power loss, a full disk or a failed
 // sync, at each write and sync in turn.
 test "whatever fails, a commit is saved whole or not at all" {
