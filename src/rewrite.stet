@@ -12,6 +12,10 @@ pub fn rewrite(plan: Plan, query: Query, reading: Reading) -> Query {
     if mentions(result, tag) { not plan.retires(tag) }
   }
 
+  claim every tags: Set<Text> {
+    holds(result, tags) == holds_as_read(plan, query, reading, tags)
+  }
+
   claim if reading is :strict {
     every before: Set<Text> {
       every after: Set<Text> {
@@ -21,11 +25,26 @@ pub fn rewrite(plan: Plan, query: Query, reading: Reading) -> Query {
   }
 
   if query.terms().all(tag => successors(plan.fates, tag) == [tag]) {
-    proof left_alone(plan, query)
+    proof left_alone(plan, query, reading)
     return query
   }
 
   simplify(substitute(plan, query, reading))
+}
+
+// What a search from before the change means for an article that has these tags after it.
+pub spec fn holds_as_read(plan: Plan, query: Query, reading: Reading, tags: Set<Text>) -> Bool {
+  match query {
+    :term(tag) => match plan.fates.get(tag) {
+      none => tags.has(tag)
+      some(:merged(into)) => tags.has(into)
+      some(:split(first, second)) => tags.has(first.tag) or tags.has(second.tag)
+      some(:dropped) => reading is :loose
+    }
+    :negated(inner) => not holds_as_read(plan, inner, reading, tags)
+    :group(:all_of, parts) => every part in parts { holds_as_read(plan, part, reading, tags) }
+    :group(:any_of, parts) => any part in parts { holds_as_read(plan, part, reading, tags) }
+  }
 }
 
 // Whether an article has a successor of each of the query's tags just if it had the tag itself.
@@ -40,6 +59,10 @@ pub spec fn stands_in(plan: Plan, query: Query, before: Set<Text>, after: Set<Te
 fn substitute(plan: Plan, query: Query, reading: Reading) -> Query {
   claim every tag: Text {
     if mentions(result, tag) { not plan.retires(tag) }
+  }
+
+  claim every tags: Set<Text> {
+    holds(result, tags) == holds_as_read(plan, query, reading, tags)
   }
 
   claim if reading is :strict {
@@ -62,9 +85,13 @@ fn substitute(plan: Plan, query: Query, reading: Reading) -> Query {
   }
 }
 
-proof fn left_alone(plan: Plan, query: Query) {
+proof fn left_alone(plan: Plan, query: Query, reading: Reading) {
   require every tag: Text {
     if mentions(query, tag) { successors(plan.fates, tag) == [tag] }
+  }
+
+  claim every tags: Set<Text> {
+    holds(query, tags) == holds_as_read(plan, query, reading, tags)
   }
 
   claim every before: Set<Text> {
@@ -109,4 +136,53 @@ pub proof fn keeps_its_meaning(
 
     prove stands_in(plan, query, tags, retagged.tags)
   }
+}
+
+pub spec fn has_no_not(query: Query) -> Bool {
+  match query {
+    :term(_) => true
+    :negated(_) => false
+    :group(_, parts) => every part in parts { has_no_not(part) }
+  }
+}
+
+// Merges and splits never take a placed article away from a search that has no `not`, in either
+// reading.
+pub proof fn loses_nothing(
+  plan: Plan,
+  query: Query,
+  reading: Reading,
+  tags: Set<Text>,
+  terms: Set<Text>,
+  placed: Placements,
+) {
+  require has_no_not(query)
+  require every tag: Text {
+    if mentions(query, tag) { plan.fates.get(tag) is not some(:dropped) }
+  }
+
+  claim if plan.retag(tags, terms, placed) returns retagged and retagged.unplaced.is_empty() {
+    if holds(query, tags) { holds(rewrite(plan, query, reading), retagged.tags) }
+  }
+
+  if plan.retag(tags, terms, placed) returns retagged and retagged.unplaced.is_empty() {
+    still_holds(plan, query, reading, tags, retagged.tags)
+  }
+}
+
+proof fn still_holds(
+  plan: Plan,
+  query: Query,
+  reading: Reading,
+  before: Set<Text>,
+  after: Set<Text>,
+) {
+  require has_no_not(query)
+  require every tag: Text {
+    if mentions(query, tag) and before.has(tag) {
+      any next in successors(plan.fates, tag) { after.has(next) }
+    }
+  }
+
+  claim if holds(query, before) { holds_as_read(plan, query, reading, after) }
 }

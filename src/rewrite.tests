@@ -28,6 +28,11 @@ test "a retired tag is on no article, or read loosely, on every one" {
   expect rewritten("x and old") == "false" and rewritten("x and old", :loose) == "x"
 }
 
+test "the loose reading treats merged and split tags as the strict one does" {
+  expect rewritten("old and a and not t", :loose) == "c and not (l or r)"
+  expect rewritten("a or not old", :loose) == "c"
+}
+
 test "a search that the plan doesn't name isn't even simplified" {
   expect rewritten("x or not not x or c") == "x or not not x or c"
 }

@@ -4,7 +4,7 @@ import ./article { Article }
 import ./index { Index }
 import ./plan { Placements, Plan, gives, needs_placing }
 import ./query { Query, holds, mentions }
-import ./rewrite { Reading, rewrite }
+import ./rewrite { Reading, holds_as_read, rewrite }
 import ./search { Search }
 
 pub data ArticleTrial { id: Text, before: Article, tags: Set<Text>, unplaced: List<Text> }
@@ -38,6 +38,7 @@ pub type Trial {
     every tag in article.tags { not @plan.retires(tag) }
   }
   claim every search in @searches { names_no_retired_tag(search.query, @plan) }
+  claim every search in @searches { follows_its_tags(search, @plan) }
 
 // Whether a search is said to gain and lose just the articles that it does.
 pub spec fn is_exact(search: SearchTrial, articles: [ArticleTrial]) -> Bool {
@@ -56,6 +57,18 @@ pub spec fn is_exact(search: SearchTrial, articles: [ArticleTrial]) -> Bool {
 pub spec fn names_no_retired_tag(query: Query, plan: Plan) -> Bool {
   every tag: Text {
     if mentions(query, tag) { not plan.retires(tag) }
+  }
+}
+
+// Whether a search now asks for the successors of the tags that it asked for, in one of the
+// readings.
+pub spec fn follows_its_tags(search: SearchTrial, plan: Plan) -> Bool {
+  is_read_as(search, plan, :strict) or is_read_as(search, plan, :loose)
+}
+
+pub spec fn is_read_as(search: SearchTrial, plan: Plan, reading: Reading) -> Bool {
+  every tags: Set<Text> {
+    holds(search.query, tags) == holds_as_read(plan, search.before.query, reading, tags)
   }
 }
 
@@ -96,6 +109,13 @@ pub fn run(take plan: Plan, candidates: [Candidate], saved: [(Text, Search)]) ->
     search.query == strict or any article in result.articles {
       holds(strict, article.tags) != holds(search.before.query, article.before.tags)
     }
+  }
+
+  // That other way is the loose one, and never leaves just `true`.
+  claim every search in result.searches {
+    search.query == rewrite(old plan, search.before.query, :strict)
+      or (search.query == rewrite(old plan, search.before.query, :loose)
+        and search.query is not :group(:all_of, []))
   }
 
   articles = candidates.map(candidate => try_article(plan, candidate))
