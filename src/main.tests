@@ -251,6 +251,8 @@ test "an owner commits a change once its articles are placed" {
       == "invoices or refunds faq faq mobile false mobile"
     expect results(ann, searches[0]) == "invoice refund tax"
     expect results(ann, searches[1]) == "app invoice"
+    expect ann.get("/articles/app").text_at("title") == "The app"
+    expect ann.get("/searches/{searches[0]}").text_at("name") == "My search"
 
     for refused in [
       commit(olive, change, reviewed),

@@ -60,8 +60,20 @@ pub fn Plan.retired_tags(self) -> List<Text> {
   @fates.keys().filter(tag => @retires(tag)).sorted()
 }
 
-// The tags that something is merged or split into.
+// Whether something is merged or split into this tag.
+pub spec fn is_target(plan: Plan, tag: Str) -> Bool {
+  any _, fate in plan.fates {
+    match fate {
+      :merged(into) => tag == into
+      :split(first, second) => tag == first.tag or tag == second.tag
+      :dropped => false
+    }
+  }
+}
+
 pub fn Plan.targets(self) -> List<Text> {
+  claim every tag: Text { result.has(tag) == is_target(self, tag) }
+
   Set.of(@fates.keys().flat_map(tag => successors(@fates, tag))).keys().sorted()
 }
 

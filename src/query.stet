@@ -19,6 +19,12 @@ pub spec fn holds(query: Query, terms: Set<Text>) -> Bool {
   }
 }
 
+// The order of a set makes no difference.
+pub proof fn same_terms(query: Query, a: Set<Text>, b: Set<Text>) {
+  require a == b
+  claim holds(query, a) == holds(query, b)
+}
+
 pub fn Query.matches(self, terms: Set<Text>) -> Bool {
   claim result == holds(self, terms)
 

@@ -1,15 +1,45 @@
 // Tries a change on the stored articles and searches, and commits it.
 import error
+import server/store
 import ./article { Article }
-import ./change { Receipt }
+import ./change { Change, Receipt }
+import ./plan { Placements, Plan, gives, is_target, needs_placing }
+import ./query { holds, same_terms }
 import ./report
 import ./search { Search }
-import ./state { State }
+import ./state { SearchIndexes, State, TagStatus }
 import ./steps
-import ./trial { Candidate, Trial }
+import ./trial { ArticleTrial, Candidate, Trial, unaffected_searches_keep_their_results }
+
+type Tags = store.Table<Text, TagStatus>
+type Articles = store.Table<Text, Article>
+type Searches = store.Table<Text, Search, store.InMemory, SearchIndexes>
 
 // Nothing of a trial is stored, so it's never out of date. Its rows are in the order of their ids.
 pub fn try_change(state: State, id: Str) -> Trial {
+  claim if succeeds {
+    covers_articles(result, state.articles) and covers_searches(result, state.searches)
+  }
+
+  // It follows this change's steps and placements, and only while the change is open.
+  claim if succeeds {
+    state.changes.row(id) is some(change)
+      and change.committed is none
+      and steps.plan_for(change.steps, state) returns plan
+      and identical(result.plan, plan)
+  }
+
+  claim if succeeds {
+    every article in result.articles {
+      is_retagged_by(
+        result.plan,
+        article,
+        article.before.terms(),
+        state.placements.row((id, article.id)) else Map(),
+      )
+    }
+  }
+
   change = state.open_change(id)
   plan = steps.plan_for(change.steps, state)
   candidates = state.articles.all().to_list().map(((article_id, article)) => Candidate {
@@ -21,6 +51,24 @@ pub fn try_change(state: State, id: Str) -> Trial {
   trial.run(plan, candidates, state.searches.all().to_list())
 }
 
+// Whether the article has just the tags that the plan gives it, and is unplaced for just those that
+// it gives no half of.
+spec fn is_retagged_by(
+  plan: Plan,
+  article: ArticleTrial,
+  terms: Set<Text>,
+  placed: Placements,
+) -> Bool {
+  every next: Text {
+    article.tags.has(next)
+      == any tag in article.before.tags { gives(plan, tag, next, terms, placed) }
+  }
+    and every tag: Text {
+      article.unplaced.has(tag)
+        == (article.before.tags.has(tag) and needs_placing(plan, tag, terms, placed))
+    }
+}
+
 // The tags that the change would add to the vocabulary, even if no article takes them.
 pub fn new_tags(state: State, trial: Trial) -> List<Text> {
   trial.plan.targets().filter(tag => not state.tags.has(tag))
@@ -28,6 +76,45 @@ pub fn new_tags(state: State, trial: Trial) -> List<Text> {
 
 // The trial is run again here, in the same transaction that saves it.
 pub fn commit(edit state: State, id: Str, review: Str, owner: Str, now: Moment) {
+  // It saves the trial that was reviewed, and only if every article is placed.
+  claim if succeeds {
+    try_change(old state, id) returns trial
+      and review == report.fingerprint(trial)
+      and every article in trial.articles { article.unplaced.is_empty() }
+      and stores_tags(trial.plan, old state.tags, state.tags)
+      and stores_articles(trial, old state.articles, state.articles)
+      and stores_searches(trial, old state.searches, state.searches)
+  }
+
+  // The rule for readers, in terms of what's stored.
+  claim if succeeds and try_change(old state, id) returns trial {
+    every search_id: Text {
+      keeps_its_results(search_id, old state, state)
+        or any search in trial.searches { search.id == search_id and search.is_affected() }
+    }
+  }
+
+  // Nothing else changes, but for the receipt.
+  claim identical(state.placements, old state.placements)
+  claim state.changes.differs_only_at(old state.changes, id)
+  claim if succeeds {
+    (old state).changes.row(id) is some(was)
+      and state.changes.row(id) is some(change)
+      and change.committed is some(receipt)
+      and receipt.by == owner
+      and receipt.at == now
+      and change == Change { ..was, committed: change.committed }
+  }
+
+  // A placed trial that was reviewed is never refused, and a refusal changes nothing.
+  claim if try_change(old state, id) returns trial {
+    succeeds
+      == (review == report.fingerprint(trial)
+        and every article in trial.articles { article.unplaced.is_empty() })
+  }
+
+  claim if fails { identical(state, old state) }
+
   trial = try_change(state, id)
   if trial.is_blocked() {
     fail error.conflict("some articles match neither side of a split", code: "unplaced_articles")
@@ -38,24 +125,175 @@ pub fn commit(edit state: State, id: Str, review: Str, owner: Str, now: Moment) 
   }
 
   apply(edit state, trial)
+  proof unaffected_stored_searches_keep_their_results(trial, old state, state)
   receipt = Receipt { by: owner, at: now, totals: report.totals(trial) }
   _ = state.changes.update(id, change => { change.committed = receipt })
 }
 
+// Whether a stored search is still there, and finds the same stored articles.
+spec fn keeps_its_results(id: Str, before: State, after: State) -> Bool {
+  was = before.searches.row(id) else return true
+  now = after.searches.row(id) else return false
+  every article_id: Text {
+    (before.articles.row(article_id) is some(article) and holds(was.query, article.tags))
+      == (after.articles.row(article_id) is some(article) and holds(now.query, article.tags))
+  }
+}
+
+// Whether the trial starts from each stored article, in the order of their ids, and from no others.
+spec fn covers_articles(trial: Trial, articles: Articles) -> Bool {
+  rows = articles.entries()
+  trial.articles.size == rows.size and every i, article in trial.articles {
+    article.id == rows[i].0 and identical(article.before, rows[i].1)
+  }
+}
+
+spec fn covers_searches(trial: Trial, searches: Searches) -> Bool {
+  rows = searches.entries()
+  trial.searches.size == rows.size
+    and every i, search in trial.searches { search.id == rows[i].0 and search.before == rows[i].1 }
+}
+
+// Whether the plan's tags are retired or active in `after`, and the others are as they were.
+spec fn stores_tags(plan: Plan, before: Tags, after: Tags) -> Bool {
+  every tag: Text {
+    if plan.retires(tag) {
+      after.row(tag) is some(:retired)
+    } else if is_target(plan, tag) {
+      after.row(tag) is some(:active)
+    } else {
+      after.row(tag) == before.row(tag)
+    }
+  }
+}
+
+// Whether each article has the trial's tags and is otherwise as it was, and none is added.
+spec fn stores_articles(trial: Trial, before: Articles, after: Articles) -> Bool {
+  every id: Text { (after.row(id) is none) == (before.row(id) is none) }
+    and every article in trial.articles {
+      after.row(article.id) == some(Article { ..article.before, tags: article.tags })
+    }
+}
+
+// Whether each search has the trial's query and is otherwise as it was, and none is added.
+spec fn stores_searches(trial: Trial, before: Searches, after: Searches) -> Bool {
+  every id: Text { (after.row(id) is none) == (before.row(id) is none) }
+    and every search in trial.searches {
+      after.row(search.id) == some(Search { ..search.before, query: search.query })
+    }
+}
+
 fn apply(edit state: State, trial: Trial) {
   proved require every article in trial.articles { article.unplaced.is_empty() }
+  proved require covers_articles(trial, state.articles) and covers_searches(trial, state.searches)
 
-  for tag in trial.plan.targets() { state.tags.put(tag, :active) }
-  for tag in trial.plan.retired_tags() { state.tags.put(tag, :retired) }
-  for article in trial.articles {
+  save_tags(edit state.tags, trial.plan)
+  save_articles(edit state.articles, trial)
+  save_searches(edit state.searches, trial)
+}
+
+fn save_tags(edit tags: Tags, plan: Plan) {
+  claim stores_tags(plan, old tags, tags)
+
+  targets = plan.targets()
+  for done, tag in targets {
+    invariant every name: Text {
+      tags.row(name) == if targets[..done].has(name) { some(:active) } else { (old tags).row(name) }
+    }
+
+    tags.put(tag, :active)
+  }
+
+  retired = plan.retired_tags()
+  for done, tag in retired {
+    invariant every name: Text {
+      if retired[..done].has(name) {
+        tags.row(name) is some(:retired)
+      } else {
+        tags.row(name) == if targets.has(name) { some(:active) } else { (old tags).row(name) }
+      }
+    }
+
+    tags.put(tag, :retired)
+  }
+}
+
+fn save_articles(edit articles: Articles, trial: Trial) {
+  proved require covers_articles(trial, articles)
+  claim stores_articles(trial, old articles, articles)
+
+  for done, article in trial.articles {
+    invariant every id: Text {
+      (articles.row(id) is none) == ((old articles).row(id) is none)
+    }
+
+    invariant every i, each in trial.articles {
+      articles.row(each.id)
+        == some(if i < done { Article { ..each.before, tags: each.tags } } else { each.before })
+    }
+
     if article.is_retagged() {
-      state.articles.put(article.id, Article { ..article.before, tags: article.tags })
+      articles.put(article.id, Article { ..article.before, tags: article.tags })
+    }
+  }
+}
+
+fn save_searches(edit searches: Searches, trial: Trial) {
+  proved require covers_searches(trial, searches)
+  claim stores_searches(trial, old searches, searches)
+
+  for done, search in trial.searches {
+    invariant every id: Text {
+      (searches.row(id) is none) == ((old searches).row(id) is none)
+    }
+
+    invariant every i, each in trial.searches {
+      searches.row(each.id)
+        == some(if i < done { Search { ..each.before, query: each.query } } else { each.before })
+    }
+
+    if search.is_rewritten() {
+      searches.put(search.id, Search { ..search.before, query: search.query })
+    }
+  }
+}
+
+proof fn unaffected_stored_searches_keep_their_results(trial: Trial, before: State, after: State) {
+  require covers_articles(trial, before.articles) and covers_searches(trial, before.searches)
+  require stores_articles(trial, before.articles, after.articles)
+  require stores_searches(trial, before.searches, after.searches)
+  claim every id: Text {
+    keeps_its_results(id, before, after)
+      or any search in trial.searches { search.id == id and search.is_affected() }
+  }
+
+  unaffected_searches_keep_their_results(trial)
+  prove every id: Text {
+    if before.articles.row(id) is some(was) {
+      any article in trial.articles { article.id == id and identical(article.before, was) }
     }
   }
 
-  for search in trial.searches {
-    if search.is_rewritten() {
-      state.searches.put(search.id, Search { ..search.before, query: search.query })
+  prove every id: Text {
+    if before.searches.row(id) is some(was) {
+      any search in trial.searches { search.id == id and search.before == was }
+    }
+  }
+
+  prove every article in trial.articles {
+    after.articles.row(article.id) is some(saved) and saved.tags == article.tags
+  }
+
+  prove every search in trial.searches {
+    if not search.is_affected() { keeps_its_results(search.id, before, after) }
+  } by {
+    prove every article in trial.articles {
+      after.articles.row(article.id) is some(saved)
+        and holds(search.query, saved.tags) == holds(search.query, article.tags)
+    } by {
+      if after.articles.row(article.id) is some(saved) {
+        same_terms(search.query, saved.tags, article.tags)
+      }
     }
   }
 }
