@@ -285,7 +285,15 @@ test "a retired tag can't get back in" {
   })
 }
 
-type Edit = placement | steps | gained_article | new_article | new_search | edited_search | harmless
+type Edit =
+  | placement
+  | steps
+  | gained_article
+  | new_article
+  | new_search
+  | edited_search
+  | renamed_search
+  | harmless
 
 test "a review is void once its outcome changes, and not before" {
   made = each(Edit.all)
@@ -302,6 +310,7 @@ test "a review is void once its outcome changes, and not before" {
       :new_article => _ = put_article(lee, "new", "New", "questions")
       :new_search => _ = save_search(ann, "not faq")
       :edited_search => _ = ann.put("/searches/{searches[5]}", search_body("questions"))
+      :renamed_search => _ = ann.put("/searches/{searches[1]}", `{"name":"Help","query":"faq"}`)
       :harmless => {
         _ = put_article(lee, "about", "Who we are", "")
         _ = save_search(ann, "not billing")

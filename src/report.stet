@@ -1,9 +1,5 @@
 // What a trial shows to those who review it.
-import bitset { BitSet }
-import codec
 import json { Json }
-import sha256 { Sha256 }
-import ./plan { successors }
 import ./query { holds }
 import ./syntax
 import ./trial { ArticleTrial, Trial }
@@ -58,6 +54,13 @@ pub data ArticleReport is Json {
 }
 
 pub fn of_article(article: ArticleTrial) -> ArticleReport {
+  claim result.id == article.id and result.title == article.before.title
+  claim every tag: Text {
+    result.before.has(tag) == article.before.tags.has(tag)
+      and result.after.has(tag) == article.tags.has(tag)
+      and result.unplaced.has(tag) == article.unplaced.has(tag)
+  }
+
   ArticleReport {
     id: article.id,
     title: article.before.title,
@@ -76,29 +79,4 @@ pub fn totals(trial: Trial) -> Totals {
     rewritten: trial.searches.count(search => search.is_rewritten()),
     affected: trial.searches.count(search => search.is_affected()),
   }
-}
-
-// A hash of all that an owner is asked to accept: what happens to each tag, each affected search,
-// and each article that's retagged, gained or lost. Other articles and searches may be edited
-// during a review without voiding it.
-pub fn fingerprint(trial: Trial) -> Text {
-  var hash = Sha256(), involved = BitSet()
-  for tag in trial.plan.fates.keys().sorted() {
-    hash.add(json.encode(("tag", tag, successors(trial.plan.fates, tag))))
-  }
-
-  // These and the articles below settle what each search gains and loses.
-  for search in trial.searches {
-    if not search.is_affected() { continue }
-    (before, after) = (syntax.write(search.before.query), syntax.write(search.query))
-    hash.add(json.encode(("search", search.id, before, after)))
-    involved.add_all(search.gained)
-    involved.add_all(search.lost)
-  }
-
-  for at, article in trial.articles {
-    if article.is_retagged() or involved.has(at) { hash.add(json.encode(of_article(article))) }
-  }
-
-  codec.hex(hash.digest())
 }

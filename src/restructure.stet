@@ -3,6 +3,7 @@ import error
 import server/store
 import ./article { Article }
 import ./change { Change, Receipt }
+import ./fingerprint { fingerprint }
 import ./plan { Placements, Plan, gives, is_target, needs_placing }
 import ./query { holds, same_terms }
 import ./report
@@ -79,7 +80,7 @@ pub fn commit(edit state: State, id: Str, review: Str, owner: Str, now: Moment) 
   // It saves the trial that was reviewed, and only if every article is placed.
   claim if succeeds {
     try_change(old state, id) returns trial
-      and review == report.fingerprint(trial)
+      and review == fingerprint(trial)
       and every article in trial.articles { article.unplaced.is_empty() }
       and stores_tags(trial.plan, old state.tags, state.tags)
       and stores_articles(trial, old state.articles, state.articles)
@@ -109,7 +110,7 @@ pub fn commit(edit state: State, id: Str, review: Str, owner: Str, now: Moment) 
   // A placed trial that was reviewed is never refused, and a refusal changes nothing.
   claim if try_change(old state, id) returns trial {
     succeeds
-      == (review == report.fingerprint(trial)
+      == (review == fingerprint(trial)
         and every article in trial.articles { article.unplaced.is_empty() })
   }
 
@@ -120,7 +121,7 @@ pub fn commit(edit state: State, id: Str, review: Str, owner: Str, now: Moment) 
     fail error.conflict("some articles match neither side of a split", code: "unplaced_articles")
   }
 
-  if review != report.fingerprint(trial) {
+  if review != fingerprint(trial) {
     fail error.conflict("the trial isn't the one that was reviewed", code: "stale_review")
   }
 

@@ -5,6 +5,7 @@ import server/http { Request, Response, Staff }
 import server/verbs { Verbs }
 import ./access { Owner }
 import ./change_routes
+import ./fingerprint { fingerprint }
 import ./paging { Wanted }
 import ./report { ArticleReport, SearchReport, Totals }
 import ./restructure { try_change }
@@ -37,7 +38,7 @@ fn summarize(_: Staff<Text>, request: Request, id: Str) -> Summary {
   database.read(request, state => {
     trial = try_change(state, id)
     Summary {
-      review: report.fingerprint(trial),
+      review: fingerprint(trial),
       is_blocked: trial.is_blocked(),
       retired_tags: trial.plan.retired_tags(),
       new_tags: restructure.new_tags(state, trial),
@@ -115,7 +116,7 @@ fn page_of_searches(
   wanted: Wanted,
   is_listed: fn(SearchTrial) -> Bool,
 ) -> TrialPage<SearchReport> {
-  review = report.fingerprint(trial)
+  review = fingerprint(trial)
   var items = List<SearchReport>(), ids = 0
   for position, search in trial.searches {
     if search.id <= wanted.from or not is_listed(search) { continue }
@@ -135,7 +136,7 @@ fn page_of_articles(
   wanted: Wanted,
   is_listed: fn(ArticleTrial) -> Bool,
 ) -> TrialPage<ArticleReport> {
-  review = report.fingerprint(trial)
+  review = fingerprint(trial)
   var items = List<ArticleReport>()
   for article in trial.articles {
     if article.id <= wanted.from or not is_listed(article) { continue }

@@ -1,0 +1,266 @@
+// What an owner accepts by committing a trial, and the hash that stands for it. Other articles and
+// searches may be edited during a review without voiding it.
+import bitset { BitSet }
+import codec
+import json { Json }
+import sha256 { sha256, sha256_of }
+import ./plan { successors }
+import ./query { Query, holds, same_terms }
+import ./report { ArticleReport }
+import ./trial { ArticleTrial, SearchTrial, Trial, is_exact }
+
+pub fn fingerprint(trial: Trial) -> Text { codec.hex(sha256(hashed(trial))) }
+
+// A review can't stand for a trial that would do anything else, unless SHA-256 gives two inputs one
+// hash. This holds with the trials swapped too, so the later one does no more and no less.
+pub proof fn one_review_has_one_outcome(reviewed: Trial, later: Trial) {
+  require fingerprint(reviewed) == fingerprint(later)
+
+  // The reason is that the hashed text can be read back.
+  claim if json.try_decode<Outcome>(hashed(later)) returns _ {
+    is_collision(hashed(reviewed), hashed(later)) or is_repeated(reviewed, later)
+  }
+
+  if hashed(reviewed) == hashed(later) and json.try_decode<Outcome>(hashed(later)) returns decoded {
+    prove json.is_copy(decoded, outcome_of(later))
+    prove json.is_copy(decoded, outcome_of(reviewed))
+    if decoded is some(outcome) {
+      copied_outcome_is_equal(outcome, outcome_of(reviewed))
+      copied_outcome_is_equal(outcome, outcome_of(later))
+    }
+
+    outcome_is_complete(reviewed, later, outcome_of(reviewed), outcome_of(later))
+  }
+}
+
+spec fn is_collision(a: [u8], b: [u8]) -> Bool { a != b and sha256_of(a) == sha256_of(b) }
+
+// Whether `later` does all that `reviewed` showed.
+spec fn is_repeated(reviewed: Trial, later: Trial) -> Bool {
+  every tag, _ in reviewed.plan.fates {
+    later.plan.fates.has(tag)
+      and successors(later.plan.fates, tag) == successors(reviewed.plan.fates, tag)
+  }
+    and every article in reviewed.articles {
+      not article.is_retagged() or any twin in later.articles { is_same_article(article, twin) }
+    }
+    and every search in reviewed.searches {
+      not search.is_affected() or any twin in later.searches {
+        is_same_search(search, twin) and has_same_effect(search, reviewed, twin, later)
+      }
+    }
+}
+
+spec fn is_same_article(a: ArticleTrial, b: ArticleTrial) -> Bool {
+  a.id == b.id and a.before == b.before and a.tags == b.tags
+}
+
+spec fn is_same_search(a: SearchTrial, b: SearchTrial) -> Bool {
+  a.id == b.id
+    and a.before.name == b.before.name
+    and a.before.query == b.before.query
+    and a.query == b.query
+}
+
+// Whether each article that a search gains in `a` is gained by its twin in `b`, and likewise lost.
+spec fn has_same_effect(search: SearchTrial, a: Trial, twin: SearchTrial, b: Trial) -> Bool {
+  every i, article in a.articles {
+    if search.gained.has(i) or search.lost.has(i) {
+      any j, other in b.articles {
+        is_same_article(article, other)
+          and twin.gained.has(j) == search.gained.has(i)
+          and twin.lost.has(j) == search.lost.has(i)
+      }
+    }
+  }
+}
+
+data TagOutcome { name: Text, successors: List<Text> }
+data SearchOutcome { id: Text, name: Text, before: Query, after: Query }
+
+// The affected searches, and the articles that are retagged, gained or lost. These settle what each
+// search gains and loses, which could take 100 million ids to list.
+data Outcome is Json {
+  tags: List<TagOutcome>,
+  searches: List<SearchOutcome>,
+  articles: List<ArticleReport>,
+}
+
+fn hashed(trial: Trial) -> Text {
+  claim json.spells(result, outcome_of(trial))
+
+  json.encode_deep(outcome_of(trial)) catch _ { panic("a query's depth is limited") }
+}
+
+fn outcome_of(trial: Trial) -> Outcome {
+  claim lists_tags(result.tags, trial)
+    and lists_searches(result.searches, trial)
+    and lists_articles(result.articles, trial)
+
+  Outcome {
+    tags: tag_outcomes(trial),
+    searches: search_outcomes(trial),
+    articles: article_outcomes(trial),
+  }
+}
+
+spec fn lists_tags(listed: [TagOutcome], trial: Trial) -> Bool {
+  fates = trial.plan.fates
+  every tag, _ in fates {
+    any item in listed { item.name == tag }
+  }
+    and every item in listed {
+      fates.has(item.name) and item.successors == successors(fates, item.name)
+    }
+}
+
+fn tag_outcomes(trial: Trial) -> List<TagOutcome> {
+  claim lists_tags(result, trial)
+
+  fates = trial.plan.fates
+  fates.keys().sorted().map(name => TagOutcome { name, successors: successors(fates, name) })
+}
+
+spec fn describes_search(item: SearchOutcome, search: SearchTrial) -> Bool {
+  item.id == search.id
+    and item.name == search.before.name
+    and item.before == search.before.query
+    and item.after == search.query
+}
+
+spec fn lists_searches(listed: [SearchOutcome], trial: Trial) -> Bool {
+  every search in trial.searches {
+    not search.is_affected() or any item in listed { describes_search(item, search) }
+  }
+    and every item in listed {
+      any search in trial.searches { describes_search(item, search) }
+    }
+}
+
+fn search_outcomes(trial: Trial) -> List<SearchOutcome> {
+  claim lists_searches(result, trial)
+
+  var listed = List<SearchOutcome>()
+  for search in trial.searches {
+    if not search.is_affected() { continue }
+    listed.push(SearchOutcome {
+      id: search.id,
+      name: search.before.name,
+      before: search.before.query,
+      after: search.query,
+    })
+  }
+
+  listed
+}
+
+spec fn describes_article(item: ArticleReport, article: ArticleTrial) -> Bool {
+  item.id == article.id and item.title == article.before.title and every tag: Text {
+    item.before.has(tag) == article.before.tags.has(tag)
+      and item.after.has(tag) == article.tags.has(tag)
+  }
+}
+
+spec fn is_gained_or_lost(at: Int, searches: [SearchTrial]) -> Bool {
+  any search in searches { search.gained.has(at) or search.lost.has(at) }
+}
+
+spec fn lists_articles(listed: [ArticleReport], trial: Trial) -> Bool {
+  every at, article in trial.articles {
+    if article.is_retagged() or is_gained_or_lost(at, trial.searches) {
+      any item in listed { describes_article(item, article) }
+    }
+  }
+    and every item in listed {
+      any article in trial.articles { describes_article(item, article) }
+    }
+}
+
+fn gained_or_lost(searches: [SearchTrial]) -> BitSet {
+  claim every at: Int { result.has(at) == is_gained_or_lost(at, searches) }
+
+  var involved = BitSet()
+  for search in searches {
+    involved.add_all(search.gained)
+    involved.add_all(search.lost)
+  }
+
+  involved
+}
+
+fn article_outcomes(trial: Trial) -> List<ArticleReport> {
+  claim lists_articles(result, trial)
+
+  involved = gained_or_lost(trial.searches)
+  var listed = List<ArticleReport>()
+  for at, article in trial.articles {
+    if article.is_retagged() or involved.has(at) { listed.push(report.of_article(article)) }
+  }
+
+  listed
+}
+
+proof fn outcome_is_complete(a: Trial, b: Trial, of_a: Outcome, of_b: Outcome) {
+  require of_a == of_b
+  require lists_tags(of_a.tags, a)
+    and lists_searches(of_a.searches, a)
+    and lists_articles(of_a.articles, a)
+  require lists_tags(of_b.tags, b)
+    and lists_searches(of_b.searches, b)
+    and lists_articles(of_b.articles, b)
+  claim is_repeated(a, b)
+
+  prove every at, article in a.articles {
+    if article.is_retagged() or is_gained_or_lost(at, a.searches) {
+      any twin in b.articles { is_same_article(article, twin) }
+    }
+  } by {
+    if of_a.articles.first_where(item => describes_article(item, article)) is some(item) {
+      prove any twin in b.articles { describes_article(item, twin) }
+      prove every twin in b.articles {
+        if describes_article(item, twin) { is_same_article(article, twin) }
+      }
+    }
+  }
+
+  prove every search in a.searches {
+    not search.is_affected() or any twin in b.searches { is_same_search(search, twin) }
+  }
+
+  prove every search in a.searches {
+    every twin in b.searches {
+      if is_same_search(search, twin) { has_same_effect(search, a, twin, b) }
+    }
+  } by {
+    same_effect(search, a, twin, b)
+  }
+}
+
+proof fn same_effect(search: SearchTrial, a: Trial, twin: SearchTrial, b: Trial) {
+  require is_exact(search, a.articles)
+    and is_exact(twin, b.articles)
+    and is_same_search(search, twin)
+  require every at, article in a.articles {
+    if search.gained.has(at) or search.lost.has(at) {
+      any other in b.articles { is_same_article(article, other) }
+    }
+  }
+
+  claim has_same_effect(search, a, twin, b)
+
+  prove every i, article in a.articles {
+    every j, other in b.articles {
+      if is_same_article(article, other) {
+        search.gained.has(i) == twin.gained.has(j) and search.lost.has(i) == twin.lost.has(j)
+      }
+    }
+  } by {
+    same_terms(search.before.query, article.before.tags, other.before.tags)
+    same_terms(search.query, article.tags, other.tags)
+  }
+}
+
+proof fn copied_outcome_is_equal(a: Outcome, b: Outcome) {
+  require json.is_copy(some(a), b)
+  claim a == b
+}
