@@ -11,6 +11,7 @@ import ./clients {
   role_path, sign_up,
 }
 import ./model { Action, Paper, Proposal }
+import ./report { SearchReport }
 import ./samples { Letter, Shape }
 
 with scenarios
@@ -189,6 +190,36 @@ test "a trial's lists come in pages" {
     }
   })
 }
+
+// Each search for "old" gains all 500 articles, so 200 of them fill a page with 100,000 ids.
+test "every affected search is listed, though pages end early" {
+  set_time_limit(120s)
+  with_server(() => {
+    olive = log_in_as_owner()
+    add_tags(olive, "old new")
+    for i in 0..500 { _ = put_article(olive, "{i}", "Paper", "new") }
+    var affected = List<Text>()
+    for reader in ["ann", "bo", "cy"].map(name => sign_up(name)) {
+      for i in 0..80 {
+        if i % 8 == 0 {
+          _ = save_search(reader, "old or new")
+        } else {
+          affected.push(save_search(reader, "old"))
+        }
+      }
+    }
+
+    path = submit(olive, [merge("old", "new")]) + "/trial/affected?limit=1000"
+    first = json.decode<AffectedPage>(olive.get(path).body)
+    last = json.decode<AffectedPage>(olive.get("{path}&from={first.next else ""}").body)
+    expect first.items.size == 200 and last.next is none
+    listed = first.items + last.items
+    expect listed.map(search => search.id) == affected.sorted()
+    expect listed.all(search => search.gained.size == 500)
+  })
+}
+
+data AffectedPage is json.Json { items: List<SearchReport>, next: Text? }
 
 fn unplaced(staff: TestClient, change: Str) -> Text {
   column(staff.get("{change}/trial/unplaced"), "id")

@@ -17,6 +17,9 @@ pub data SearchReport is Json {
 pub fn of_search(trial: Trial, position: Size) -> SearchReport {
   require position < trial.searches.size
   spec tried = trial.searches[position]
+  claim result.id == tried.id and result.name == tried.before.name
+  claim result.before == syntax.write(tried.before.query)
+    and result.after == syntax.write(tried.query)
   claim every id: Text {
     result.gained.has(id) == any article in trial.articles {
       article.id == id

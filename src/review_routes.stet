@@ -10,7 +10,7 @@ import ./paging { Wanted }
 import ./report { ArticleReport, SearchReport, Totals }
 import ./restructure { try_change }
 import ./state { database }
-import ./trial { ArticleTrial, SearchTrial, Trial }
+import ./trial_pages { TrialPage, page_of_articles, page_of_searches }
 
 pub fn add_routes(edit router: http.Router<Text>) {
   // A trial copies every article and search. A commit runs one while other writers wait, since
@@ -56,20 +56,13 @@ fn commit(owner: Owner, request: Request, id: Str, approval: Approval) -> Respon
   })
 }
 
-// `next` is the id of the page's last item. Pages that have the same `review` belong together.
-data TrialPage<T> { review: Text, items: List<T>, next: Text? }
-TrialPage<T: Json> is Json { writes_null = true }
-
 fn list_affected(
   _: Staff<Text>,
   request: Request,
   id: Str,
   wanted: Wanted,
 ) -> TrialPage<SearchReport> {
-  database.read(
-    request,
-    state => page_of_searches(try_change(state, id), wanted, search => search.is_affected()),
-  )
+  database.read(request, state => page_of_searches(try_change(state, id), :affected, wanted))
 }
 
 fn list_rewritten(
@@ -78,10 +71,7 @@ fn list_rewritten(
   id: Str,
   wanted: Wanted,
 ) -> TrialPage<SearchReport> {
-  database.read(
-    request,
-    state => page_of_searches(try_change(state, id), wanted, search => search.is_rewritten()),
-  )
+  database.read(request, state => page_of_searches(try_change(state, id), :rewritten, wanted))
 }
 
 fn list_retagged(
@@ -90,10 +80,7 @@ fn list_retagged(
   id: Str,
   wanted: Wanted,
 ) -> TrialPage<ArticleReport> {
-  database.read(
-    request,
-    state => page_of_articles(try_change(state, id), wanted, article => article.is_retagged()),
-  )
+  database.read(request, state => page_of_articles(try_change(state, id), :retagged, wanted))
 }
 
 fn list_unplaced(
@@ -102,47 +89,5 @@ fn list_unplaced(
   id: Str,
   wanted: Wanted,
 ) -> TrialPage<ArticleReport> {
-  database.read(
-    request,
-    state => page_of_articles(try_change(state, id), wanted, article => article.is_unplaced()),
-  )
-}
-
-// A search's gains and losses are never cut short, so a page ends early once it has this many.
-const ids_per_page = 100_000
-
-fn page_of_searches(
-  trial: Trial,
-  wanted: Wanted,
-  is_listed: fn(SearchTrial) -> Bool,
-) -> TrialPage<SearchReport> {
-  review = fingerprint(trial)
-  var items = List<SearchReport>(), ids = 0
-  for position, search in trial.searches {
-    if search.id <= wanted.from or not is_listed(search) { continue }
-    if items.size == wanted.limit or ids >= ids_per_page {
-      return TrialPage { review, items, next: items.last()?.id }
-    }
-
-    ids += search.distance()
-    items.push(report.of_search(trial, position))
-  }
-
-  TrialPage { review, items, next: none }
-}
-
-fn page_of_articles(
-  trial: Trial,
-  wanted: Wanted,
-  is_listed: fn(ArticleTrial) -> Bool,
-) -> TrialPage<ArticleReport> {
-  review = fingerprint(trial)
-  var items = List<ArticleReport>()
-  for article in trial.articles {
-    if article.id <= wanted.from or not is_listed(article) { continue }
-    if items.size == wanted.limit { return TrialPage { review, items, next: items.last()?.id } }
-    items.push(report.of_article(article))
-  }
-
-  TrialPage { review, items, next: none }
+  database.read(request, state => page_of_articles(try_change(state, id), :unplaced, wanted))
 }
