@@ -8,7 +8,7 @@ import ./plan { Placements, Plan, gives, is_target, needs_placing }
 import ./query { holds, same_terms }
 import ./report
 import ./search { Search }
-import ./state { SearchIndexes, State, TagStatus }
+import ./state { SearchIndexes, State, TagStatus, articles_are_current, searches_are_current }
 import ./steps
 import ./trial { ArticleTrial, Candidate, Trial, unaffected_searches_keep_their_results }
 
@@ -95,6 +95,9 @@ pub fn commit(edit state: State, id: Str, review: Str, owner: Str, now: Moment) 
     }
   }
 
+  claim if articles_are_current(old state) { articles_are_current(state) }
+  claim if searches_are_current(old state) { searches_are_current(state) }
+
   // Nothing else changes, but for the receipt.
   claim identical(state.placements, old state.placements)
   claim state.changes.differs_only_at(old state.changes, id)
@@ -127,6 +130,8 @@ pub fn commit(edit state: State, id: Str, review: Str, owner: Str, now: Moment) 
 
   apply(edit state, trial)
   proof unaffected_stored_searches_keep_their_results(trial, old state, state)
+  proof articles_stay_current(trial, old state, state)
+  proof searches_stay_current(trial, old state, state)
   receipt = Receipt { by: owner, at: now, totals: report.totals(trial) }
   _ = state.changes.update(id, change => { change.committed = receipt })
 }
@@ -295,6 +300,32 @@ proof fn unaffected_stored_searches_keep_their_results(trial: Trial, before: Sta
       if after.articles.row(article.id) is some(saved) {
         same_terms(search.query, saved.tags, article.tags)
       }
+    }
+  }
+}
+
+proof fn articles_stay_current(trial: Trial, before: State, after: State) {
+  require covers_articles(trial, before.articles)
+  require stores_tags(trial.plan, before.tags, after.tags)
+  require stores_articles(trial, before.articles, after.articles)
+  claim if articles_are_current(before) { articles_are_current(after) }
+
+  prove every id: Text {
+    if before.articles.row(id) is some(was) {
+      any article in trial.articles { article.id == id and identical(article.before, was) }
+    }
+  }
+}
+
+proof fn searches_stay_current(trial: Trial, before: State, after: State) {
+  require covers_searches(trial, before.searches)
+  require stores_tags(trial.plan, before.tags, after.tags)
+  require stores_searches(trial, before.searches, after.searches)
+  claim if searches_are_current(before) { searches_are_current(after) }
+
+  prove every id: Text {
+    if before.searches.row(id) is some(was) {
+      any search in trial.searches { search.id == id and search.before == was }
     }
   }
 }

@@ -1,5 +1,5 @@
 // Rewrites a saved search in the vocabulary that a plan leaves.
-import ./plan { Placements, Plan, gives, needs_placing, successors }
+import ./plan { Placements, Plan, gives, is_target, needs_placing, successors }
 import ./query { Query, holds, mentions }
 import ./simplify { simplify }
 
@@ -10,6 +10,10 @@ pub type Reading = strict | loose
 pub fn rewrite(plan: Plan, query: Query, reading: Reading) -> Query {
   claim every tag: Text {
     if mentions(result, tag) { not plan.retires(tag) }
+  }
+
+  claim every tag: Text {
+    if mentions(result, tag) { mentions(query, tag) or is_target(plan, tag) }
   }
 
   claim every tags: Set<Text> {
@@ -59,6 +63,10 @@ pub spec fn stands_in(plan: Plan, query: Query, before: Set<Text>, after: Set<Te
 fn substitute(plan: Plan, query: Query, reading: Reading) -> Query {
   claim every tag: Text {
     if mentions(result, tag) { not plan.retires(tag) }
+  }
+
+  claim every tag: Text {
+    if mentions(result, tag) { mentions(query, tag) or is_target(plan, tag) }
   }
 
   claim every tags: Set<Text> {

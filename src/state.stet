@@ -7,6 +7,7 @@ import ./access { librarian_rank, owner_rank }
 import ./article { Article }
 import ./change { Change }
 import ./plan { Placements }
+import ./query { mentions }
 import ./refusals
 import ./search { Search }
 
@@ -97,7 +98,25 @@ pub fn State.remove_change(edit self, id: Str) {
 
 // The library calls this as the member who has been removed.
 pub fn State.remove_member(edit self, edit tx: Tx, _member_id: Str) {
-  for id in @searches.all_with_key(it => it.reader, tx.user_id).keys() { @searches.remove(id) }
+  claim every id: Text {
+    if (old @searches).row(id) is some(search) and search.reader != tx.user_id {
+      @searches.row(id) == some(search)
+    }
+  }
+
+  ids = @searches.all_with_key(it => it.reader, tx.user_id).keys()
+  prove every id in ids {
+    @searches.row(id) is some(search) and search.reader == tx.user_id
+  }
+
+  for id in ids {
+    invariant every other: Text {
+      @searches.row(other) == (old @searches).row(other)
+        or (@searches.row(other) is none and ids.has(other))
+    }
+
+    @searches.remove(id)
+  }
 }
 
 pub State is saved_state.Stored {
@@ -111,11 +130,93 @@ pub State is saved_state.Stored {
     guard_roles(before, after, edit tx)
     guard_retirement(before, after, edit tx)
     guard_limits(after, edit tx)
+
+    is_final = after.changes.all_old_rows(before.changes, change => change.committed is none)
+    kept_final = tx.keeps_rule("a committed change is final", is_final)
+    proved require kept_final
+
+    by_commit = is_commit(before, after) or not retires_a_tag(before, after)
+    kept_by_commit = tx.keeps_rule("only a commit retires a tag", by_commit)
+    proved require kept_by_commit
+
+    kept_retired =
+      tx.keeps_rule("a tag is never forgotten, or brought back", stays_retired(before, after))
+    proved require kept_retired
+
+    kept_searches = tx.keeps_rule(
+      "only its reader changes a search, unless a commit rewrites its query",
+      respects_readers(before, after, tx.user_id),
+    )
+    proved require kept_searches
+
+    kept_titles = tx.keeps_rule(
+      "a commit changes only the tags of articles",
+      not is_commit(before, after) or only_retags(before, after),
+    )
+    proved require kept_titles
+
+    // No route can put a tag that isn't active in an article or a search, or leave one there.
+    if not tx.skips_proof {
+      proved require if articles_are_current(before) { articles_are_current(after) }
+      proved require if searches_are_current(before) { searches_are_current(after) }
+    }
   }
 }
 
+pub spec fn articles_are_current(state: State) -> Bool {
+  every id: Text {
+    if state.articles.row(id) is some(article) {
+      every tag in article.tags { state.tags.row(tag) is some(:active) }
+    }
+  }
+}
+
+pub spec fn searches_are_current(state: State) -> Bool {
+  every id: Text {
+    if state.searches.row(id) is some(search) {
+      every tag: Text {
+        if mentions(search.query, tag) { state.tags.row(tag) is some(:active) }
+      }
+    }
+  }
+}
+
+pub proof fn new_state_is_current() {
+  claim articles_are_current(State {}) and searches_are_current(State {})
+}
+
+fn is_commit(before: State, after: State) -> Bool {
+  not after.changes.all_changes(before.changes, (_, _, change) => change?.committed is none)
+}
+
+fn retires_a_tag(before: State, after: State) -> Bool {
+  not after.tags.all_changes(before.tags, (_, _, status) => status is some(:active))
+}
+
+fn stays_retired(before: State, after: State) -> Bool {
+  after.tags.all_changes(before.tags, (_, old_status, new_status) => {
+    old_status is not some(:retired) and new_status is not none
+  })
+}
+
+fn respects_readers(before: State, after: State, user: Str) -> Bool {
+  may_rewrite = is_commit(before, after)
+  after.searches.all_changes(before.searches, (_, old_search, new_search) => {
+    match (old_search, new_search) {
+      (some(was), some(now)) =>
+        was.reader == now.reader and (was.reader == user or (may_rewrite and was.name == now.name))
+      (some(search), none) | (none, some(search)) => search.reader == user
+      (none, none) => true
+    }
+  })
+}
+
+fn only_retags(before: State, after: State) -> Bool {
+  after.articles.all_changes(before.articles, (_, was, now) => was?.title == now?.title)
+}
+
 fn guard_roles(before: State, after: State, edit tx: Tx) {
-  State { tags, articles, searches, changes, placements } = after
+  State { tags, articles, changes, placements, .. } = after
 
   is_staff = tx.role >= librarian_rank
   by_staff = tags.all_changes(before.tags, (_, _, _) => is_staff)
@@ -123,36 +224,10 @@ fn guard_roles(before: State, after: State, edit tx: Tx) {
     and changes.all_changes(before.changes, (_, _, _) => is_staff)
     and placements.all_changes(before.placements, (_, _, _) => is_staff)
   tx.guard_rule("readers change nothing but searches", by_staff)
-
-  is_commit = not changes.all_changes(before.changes, (_, _, change) => change?.committed is none)
-  tx.guard_rule("only an owner commits", not is_commit or tx.role >= owner_rank)
-
-  is_final = changes.all_old_rows(before.changes, change => change.committed is none)
-  tx.guard_rule("a committed change is final", is_final)
-  tx.guard_rule("only a commit retires a tag", is_commit or not retires_a_tag(before, after))
-
-  by_its_reader = searches.all_changes(before.searches, (_, old_search, new_search) => {
-    match (old_search, new_search) {
-      (some(was), some(now)) => was.reader == now.reader and (is_commit or was.reader == tx.user_id)
-      (some(search), none) | (none, some(search)) => search.reader == tx.user_id
-      (none, none) => true
-    }
-  })
-
-  tx.guard_rule("only its reader changes a search, unless a commit rewrites it", by_its_reader)
-}
-
-fn retires_a_tag(before: State, after: State) -> Bool {
-  not after.tags.all_changes(before.tags, (_, _, status) => status is some(:active))
+  tx.guard_rule("only an owner commits", not is_commit(before, after) or tx.role >= owner_rank)
 }
 
 fn guard_retirement(before: State, after: State, edit tx: Tx) {
-  stays_retired = after.tags.all_changes(before.tags, (_, old_status, new_status) => {
-    old_status is not some(:retired) and new_status is not none
-  })
-
-  tx.guard_rule("a tag is never forgotten, or brought back", stays_retired)
-
   // A retirement can break the rule in rows that weren't edited, so then all of them count as new.
   checked = if retires_a_tag(before, after) { State {} } else { before }
   in_articles = after.articles.all_changes(checked.articles, (_, _, article) => {

@@ -152,6 +152,32 @@ test "a commit may rewrite a search, but not take or delete it" {
   expect is_accepted == (reader == "bo" and not is_deleted)
 }
 
+test "a commit can't rename a search" {
+  expect not is_allowed(owner_rank, state => {
+    record_commit(edit state)
+    state.searches.put("bo's", Search { ..search_for("billing", "bo"), name: "x" })
+  })
+}
+
+type ArticleEdit = retag | retitle | add | remove
+
+test "a commit may retag an article, but not retitle, add or delete one" {
+  made = each(ArticleEdit.all)
+  var before = example(), tx = saved_state.fake_tx("ann", Moment.epoch(), owner_rank)
+  before.articles.put("pay", tagged("billing"))
+  var after = copy before
+  record_commit(edit after)
+  match made {
+    :retag => after.articles.put("pay", Article { ..tagged("billing"), tags: Set() })
+    :retitle => after.articles.put("pay", Article { ..tagged("billing"), title: "x" })
+    :add => after.articles.put("new", tagged("billing"))
+    :remove => after.articles.remove("pay")
+  }
+
+  saved_state.run_rules(before, after, edit tx)
+  expect (tx.broken_rule is none) == (made is :retag)
+}
+
 test "a tag is never forgotten, or brought back" {
   expect not is_allowed(owner_rank, state => state.tags.put("legacy", :active))
   expect not is_allowed(owner_rank, state => state.tags.remove("legacy"))

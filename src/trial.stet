@@ -2,7 +2,7 @@
 import bitset { BitSet }
 import ./article { Article }
 import ./index { Index }
-import ./plan { Placements, Plan, gives, needs_placing }
+import ./plan { Placements, Plan, gives, is_target, needs_placing }
 import ./query { Query, holds, mentions }
 import ./rewrite { Reading, holds_as_read, rewrite }
 import ./search { Search }
@@ -38,6 +38,11 @@ pub type Trial {
     every tag in article.tags { not @plan.retires(tag) }
   }
   claim every search in @searches { names_no_retired_tag(search.query, @plan) }
+  // Nor does a tag come from nowhere.
+  claim every article in @articles {
+    every tag in article.tags { article.before.tags.has(tag) or is_target(@plan, tag) }
+  }
+  claim every search in @searches { names_no_other_tag(search, @plan) }
   claim every search in @searches { follows_its_tags(search, @plan) }
 
 // Whether a search is said to gain and lose just the articles that it does.
@@ -57,6 +62,13 @@ pub spec fn is_exact(search: SearchTrial, articles: [ArticleTrial]) -> Bool {
 pub spec fn names_no_retired_tag(query: Query, plan: Plan) -> Bool {
   every tag: Text {
     if mentions(query, tag) { not plan.retires(tag) }
+  }
+}
+
+// Whether each tag that a search now names is one that it named, or that the plan leads to.
+pub spec fn names_no_other_tag(search: SearchTrial, plan: Plan) -> Bool {
+  every tag: Text {
+    if mentions(search.query, tag) { mentions(search.before.query, tag) or is_target(plan, tag) }
   }
 }
 
