@@ -2,9 +2,12 @@
 import error
 import json { Json }
 import server/http { Created, Reply, Request, Response, SignedIn }
+import server/store
 import server/verbs { Verbs }
+import ./article { Article }
 import ./article_routes { ArticleView }
 import ./paging { Page, Wanted }
+import ./query { holds }
 import ./refusals
 import ./search { Search }
 import ./state { database, State }
@@ -22,10 +25,45 @@ pub fn add_routes(edit router: http.Router<Text>) {
 // Someone else's search gets 404, as if it didn't exist.
 fn own_search(state: State, reader: Str, id: Str) -> Search {
   claim if succeeds { result.reader == reader }
+  claim succeeds == (state.searches.row(id) is some(stored) and stored.reader == reader)
+  claim if succeeds { state.searches.row(id) == some(result) }
 
   search = error.found(state.searches.get(id))
   if search.reader != reader { fail error.not_found() }
   search
+}
+
+type Lookup = found(Search) | refused(error.Error)
+
+fn look_up(state: State, reader: Str, id: Str) -> Lookup {
+  :found(own_search(state, reader, id) catch refusal { return :refused(refusal) })
+}
+
+// Every route that takes a search's id starts with `own_search`. Adding, editing or deleting
+// someone else's search makes no difference to what that gives, or to how it refuses. Nothing calls
+// this.
+pub fn others_searches_are_hidden(
+  edit state: State,
+  reader: Str,
+  asked_id: Str,
+  hidden_id: Str,
+  hidden: Search?,
+) -> ProofOnly<Bool> fails nothing {
+  claim result
+
+  if state.searches.get(hidden_id)?.reader == reader or hidden?.reader == reader {
+    return proof_only(true)
+  }
+
+  before = look_up(state, reader, asked_id)
+  if hidden is some(search) {
+    state.searches.put(hidden_id, search)
+  } else {
+    state.searches.remove(hidden_id)
+  }
+
+  after = look_up(state, reader, asked_id)
+  proof_only(identical(before, after))
 }
 
 data SearchView is Json { id: Text, name: Text, query: Text }
@@ -35,11 +73,19 @@ fn view(id: Str, search: Search) -> SearchView {
 }
 
 fn list(caller: SignedIn<Text>, request: Request, wanted: Wanted) -> Page<SearchView> {
-  database.read(request, state => {
-    rows = state.searches.all_with_key(it => it.reader, caller.id)
-    page = rows.page(wanted.from, wanted.limit, (id, search) => view(id, search))
-    Page { items: page.items, next: page.next }
-  })
+  database.read(request, state => own_searches(state, caller.id, wanted))
+}
+
+fn own_searches(state: State, reader: Str, wanted: Wanted) -> Page<SearchView> {
+  claim every item in result.items {
+    state.searches.row(item.id) is some(search)
+      and search.reader == reader
+      and item == view(item.id, search)
+  }
+
+  rows = state.searches.all_with_key(it => it.reader, reader)
+  page = rows.page(wanted.from, wanted.limit, (id, search) => (id, search))
+  Page { items: page.items.map(((id, search)) => view(id, search)), next: page.next }
 }
 
 fn show(caller: SignedIn<Text>, id: Str) -> SearchView {
@@ -47,18 +93,23 @@ fn show(caller: SignedIn<Text>, id: Str) -> SearchView {
 }
 
 fn run(caller: SignedIn<Text>, request: Request, id: Str, wanted: Wanted) -> Page<ArticleView> {
-  database.read(request, state => {
-    search = own_search(state, caller.id, id)
-    page = state.articles.all().page(wanted.from, wanted.limit, (article_id, article) => {
-      if search.query.matches(article.tags) {
-        article_routes.view(article_id, article)
-      } else {
-        none
-      }
-    })
+  database.read(request, state => results(state.articles, own_search(state, caller.id, id), wanted))
+}
 
-    Page { items: page.items, next: page.next }
+fn results(
+  articles: store.Table<Text, Article>,
+  search: Search,
+  wanted: Wanted,
+) -> Page<ArticleView> {
+  claim every item in result.items {
+    articles.row(item.id) is some(article) and holds(search.query, article.tags)
+  }
+
+  page = articles.all().page(wanted.from, wanted.limit, (id, article) => {
+    if search.query.matches(article.tags) { article_routes.view(id, article) } else { none }
   })
+
+  Page { items: page.items, next: page.next }
 }
 
 type SearchName = Text where 1 <= it.size <= 200, "must be 1 to 200 bytes"
