@@ -10,9 +10,9 @@ import ./clients {
   column, results, save_search, search_body, put_article, log_in, log_in_as_owner, owner_settings,
   role_path, sign_up,
 }
-import ./model { Action, Paper, Proposal }
+import ./model { Action, Center, Choice, Draft, Rule, Step }
 import ./report { SearchReport }
-import ./samples { Letter, Shape }
+import ./samples { Shape }
 
 with scenarios
 
@@ -219,7 +219,7 @@ test "every affected search is listed, though pages end early" {
   })
 }
 
-data AffectedPage is json.Json { items: List<SearchReport>, next: Text? }
+data AffectedPage is json.Json { review: Text, items: List<SearchReport>, next: Text? }
 
 fn unplaced(staff: TestClient, change: Str) -> Text {
   column(staff.get("{change}/trial/unplaced"), "id")
@@ -426,56 +426,127 @@ fn found_by(reader: TestClient, search: Str) -> List<Text> {
   results(reader, search).words().map<Text>(id => id)
 }
 
-test "any change does what the model does, and just what its trial showed" (
-  papers: [Paper; 6],
+// A saved search, and what the model says that it now means.
+data Saved { id: Text, name: Text, rule: Rule }
+
+data Round { actions: [Action; 4], choices: [Choice; 6] }
+
+test "changes in a row do what the model does, and just what their trials showed" (
+  drafts: [Draft; 6],
   shapes: [Shape; 5],
-  actions: List<(Letter, Action)>,
+  rounds: [Round; 2],
 ) {
   set_time_limit(120s)
-  proposal = Proposal { actions: Map.of_pairs(actions.first_items(3)) }
   with_server(() => {
-    olive = log_in_as_owner()
-    add_tags(olive, "a b c d e")
-    submitted = olive.post("/changes", change_body(proposal.steps()))
-    expect submitted.status() == if proposal.is_valid() { 201 } else { 400 }
-    if not proposal.is_valid() { return }
-
-    for i, paper in papers { _ = put_article(olive, "{i}", "Paper", paper.tags()) }
-    searches = shapes.map(shape => save_search(olive, model.spelled(model.pruned(shape))))
-    change = "/changes/{submitted.text_at("id")}"
-    for i, paper in papers {
-      for (tag, halves) in proposal.retag(paper).placed {
-        expect commit(olive, change, review(olive, change)).text_at("error") == "unplaced_articles"
-        expect unplaced(olive, change).starts_with("{i}")
-        expect place(olive, change, "{i}", tag, halves).status() == 204
-      }
+    (olive, ann) = (log_in_as_owner(), sign_up("ann"))
+    papers = drafts.map(draft => draft.paper())
+    var center = Center { active: ["a", "b", "c", "d", "e"], retired: [], papers }
+    add_tags(olive, center.active.join(" "))
+    for i, paper in center.papers {
+      _ = put_article(olive, "{i}", paper.title(), paper.tags.join(" "))
     }
 
-    affected = olive.get("{change}/trial/affected")
-    expect commit(olive, change, affected.text_at("review")).status() == 200
+    var searches = List.filled_by(shapes.size, i => {
+      (name, rule) = ("Search {i}", model.search_of(shapes[i]))
+      body = json.object().put("name", name).put("query", model.spelled(rule)).finish()
+      Saved { id: ann.post("/searches", body).text_at("id"), name, rule }
+    })
 
-    expect texts_at(olive.get("/tags"), "retired") == proposal.retired()
-    for i, paper in papers {
-      expect texts_at(olive.get("/articles/{i}"), "tags") == proposal.retag(paper).tags
-    }
+    for round in rounds {
+      (change, steps) = propose(olive, center, round.actions) else continue
+      place_papers(olive, change, center, steps, round.choices)
+      affected = json.decode<AffectedPage>(olive.get("{change}/trial/affected").body)
+      expect commit(olive, change, affected.review).status() == 200
 
-    for i, search in searches {
-      query = olive.get("/searches/{search}").text_at("query")
-      expect not query.split_in(ascii_set("() ")).any(word => proposal.retired().has(word))
-
-      before = List
-        .filled_by(papers.size, at => at)
-        .filter(at => model.is_match(model.pruned(shapes[i]), papers[at]))
-        .map(at => "{at}")
-      after = found_by(olive, search)
-      listed_at = column(affected, "id").words().list().find(search)
-      expect (listed_at is none) == (after == before)
-      if listed_at is some(at) {
-        expect texts_at(affected, "items.{at}.gained") == after.filter(id => not before.has(id))
-        expect texts_at(affected, "items.{at}.lost") == before.filter(id => not after.has(id))
+      next = center.after(steps, round.choices)
+      expect_stored(ann, next)
+      for edit search in searches {
+        before = center.results(search.rule)
+        search.rule = expect_rewritten(ann, search, steps, before, next)
+        after = next.results(search.rule)
+        listed =
+          affected.items.filter(item => item.id == search.id).map(item => (item.gained, item.lost))
+        if after == before {
+          expect listed.is_empty()
+        } else {
+          expect listed == [(model.without(after, before), model.without(before, after))]
+        }
       }
+
+      center = next
     }
   })
+}
+
+// Builds a change a step at a time, and leaves out each step that's rightly refused.
+fn propose(staff: TestClient, center: Center, actions: [Action]) -> (Text, List<Step>)? {
+  var change: Text? = none, steps = List<Step>()
+  for action in actions {
+    tried = steps + [center.step_for(action)]
+    body = change_body(tried.map(step => step.json()))
+    reply = if change is some(path) { staff.put(path, body) } else { staff.post("/changes", body) }
+    objections = center.objections(tried)
+    if objections.is_empty() {
+      expect reply.status() == if change is none { 201 } else { 200 }
+      (change, steps) = ("/changes/{reply.text_at("id")}", tried)
+    } else {
+      expect objections.has(reply.text_at("error"))
+      expect reply.status() == if reply.text_at("error") == "bad_steps" { 400 } else { 409 }
+    }
+  }
+
+  (try change, steps)
+}
+
+fn place_papers(owner: TestClient, change: Str, center: Center, steps: [Step], choices: [Choice]) {
+  for i, paper in center.papers {
+    for placing in model.retag(steps, paper, choices[i]).placings {
+      if placing.is_needed {
+        expect commit(owner, change, review(owner, change)).text_at("error") == "unplaced_articles"
+        expect unplaced(owner, change).starts_with("{i}")
+      }
+
+      expect place(owner, change, "{i}", placing.tag, placing.halves).status() == 204
+    }
+  }
+}
+
+fn expect_stored(reader: TestClient, center: Center) {
+  (tags, articles) = (reader.get("/tags"), reader.get("/articles"))
+  expect texts_at(tags, "active") == center.active and texts_at(tags, "retired") == center.retired
+  expect articles.int_at("items.size") == center.papers.size
+  for i, paper in center.papers {
+    expect articles.text_at("items.{i}.title") == paper.title()
+    expect texts_at(articles, "items.{i}.tags") == paper.tags
+  }
+}
+
+// Returns what the search means from now on. `before` is what it found before the change.
+fn expect_rewritten(
+  reader: TestClient,
+  search: Saved,
+  steps: [Step],
+  before: [Text],
+  center: Center,
+) -> Rule {
+  (stored, found) = (reader.get("/searches/{search.id}"), found_by(reader, search.id))
+  query = stored.text_at("query")
+  expect stored.text_at("name") == search.name
+  expect not query.split_in(ascii_set("() ")).any(word => center.retired.has(word))
+
+  (strict, loose) =
+    (model.rewritten(steps, search.rule, false), model.rewritten(steps, search.rule, true))
+  is_closer =
+    model.distance(center.results(loose), before) < model.distance(center.results(strict), before)
+
+  // The loose reading is passed over if it simplifies to `true`. The model doesn't simplify, so for
+  // one that matches everything, it only knows that the search mustn't end up as that word.
+  is_passed_over = is_closer and center.matches_everything(loose) and found != center.results(loose)
+  if is_closer { expect query != "true" }
+
+  rule = if is_closer and not is_passed_over { loose } else { strict }
+  expect found == center.results(rule)
+  rule
 }
 
 test "only an owner gives out roles, and they apply at once" {

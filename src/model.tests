@@ -1,45 +1,59 @@
-// A plain version of a change, written from SPEC.md. It calls none of the service's code.
+// A plain version of a change, written from SPEC.md and NOTES.md. It calls none of the service's
+// code.
 import ./clients
+import ./query { Join }
 import ./samples { Letter, Shape }
 
-// The first two are among the letters, which are the tags that exist.
-pub type Target = a | b | x | y | z
+// ## What's generated
 
-pub type Action = merge(Target) | split(Target, Shape, Target, Shape) | retire
+// The first five are the tags that a help center starts with.
+pub type Name = a | b | c | d | e | w | x | y | z
 
-// Which halves someone will choose, if the article has to be placed.
-pub type Choice = first | second | both
+pub type Word = refund | refunds | tax
 
-pub data Paper { letters: List<Letter>, choice: Choice }
+pub type Sketch = tag(Name) | word(Word) | negated(Sketch) | group(Join, List<Sketch>)
 
-pub fn Paper.tags(self) -> Text {
-  @letters.first_items(20).map(letter => letter.name).join(" ")
+// A step's first name, and those in its list or its conditions, stand for active tags.
+pub type Action =
+  | merge(Name, List<Name>, Name)
+  | split(Name, Name, Sketch, Name, Sketch)
+  | retire(Name)
+
+// Which halves someone chooses for an article, and whether they do so though it matches a side.
+pub data Choice { halves: Halves, overrules: Bool }
+pub type Halves = first | second | both
+
+pub data Draft { letters: List<Letter>, words: List<Word> }
+
+// ## Articles and queries
+
+pub data Paper { words: List<Word>, tags: List<Text> }
+
+pub fn Draft.paper(self) -> Paper {
+  tags = Letter.all.filter(letter => @letters.has(letter)).map<Text>(letter => letter.name)
+  Paper { words: copy @words.first_items(4), tags }
 }
 
-pub fn Paper.has(self, letter: Letter) -> Bool { @letters.first_items(20).has(letter) }
+pub fn Paper.title(self) -> Text {
+  "On: {@words.map(word => word.name.upper_ascii()).join("/")}?"
+}
 
-pub fn is_match(shape: Shape, paper: Paper) -> Bool {
-  match shape {
-    :leaf(letter) => paper.has(letter)
+pub type Rule = tag(Text) | word(Word) | negated(Rule) | group(Join, List<Rule>)
+
+pub fn is_match(rule: Rule, paper: Paper) -> Bool {
+  match rule {
+    :tag(tag) => paper.tags.has(tag)
+    :word(word) => paper.words.has(word)
     :negated(inner) => not is_match(inner, paper)
     :group(:all_of, parts) => parts.count(part => is_match(part, paper)) == parts.size
     :group(:any_of, parts) => parts.count(part => is_match(part, paper)) > 0
   }
 }
 
-// Cuts a shape down to fit the limits on a query.
-pub fn pruned(shape: Shape, depth: Int = 3) -> Shape {
-  match shape {
-    :leaf(_) => shape
-    _ if depth == 0 => :leaf(:a)
-    :negated(inner) => :negated(pruned(inner, depth - 1))
-    :group(join, parts) => :group(join, parts.first_items(3).map(part => pruned(part, depth - 1)))
-  }
-}
-
-pub fn spelled(shape: Shape) -> Text {
-  match shape {
-    :leaf(letter) => letter.name
+pub fn spelled(rule: Rule) -> Text {
+  match rule {
+    :tag(tag) => tag
+    :word(word) => "title:{word.name}"
     :negated(inner) => "not {spelled(inner)}"
     :group(:all_of, []) => "true"
     :group(:any_of, []) => "false"
@@ -48,65 +62,72 @@ pub fn spelled(shape: Shape) -> Text {
   }
 }
 
-pub data Proposal { actions: Map<Letter, Action> }
-
-fn targets(action: Action) -> List<Text> {
-  match action {
-    :merge(into) => [into.name]
-    :split(first, _, second, _) => [first.name, second.name]
-    :retire => []
+// This and `Center.condition` cut what's generated down to fit the limits on a query.
+pub fn search_of(shape: Shape, depth: Int = 3) -> Rule {
+  match shape {
+    :leaf(letter) => :tag(letter.name)
+    _ if depth == 0 => :tag("a")
+    :negated(inner) => :negated(search_of(inner, depth - 1))
+    :group(join, parts) =>
+      :group(join, parts.first_items(3).map(part => search_of(part, depth - 1)))
   }
 }
 
-pub fn Proposal.retired(self) -> List<Text> {
-  @actions
-    .filter((letter, action) => not targets(action).has(letter.name)).map<Text>(
-      (letter, _) => letter.name
-    )
-    .sorted()
+// ## Steps
+
+pub type Step = merge(List<Text>, Text) | split(Text, Text, Rule, Text, Rule) | retire(Text)
+
+pub fn Step.json(self) -> Text {
+  match self {
+    :merge(from, into) => clients.merge(from.join(" "), into)
+    :split(tag, first, if_first, second, if_second) =>
+      clients.split(tag, first, spelled(if_first), second, spelled(if_second))
+    :retire(tag) => clients.retire(tag)
+  }
 }
 
-pub fn Proposal.is_valid(self) -> Bool {
-  not @actions.is_empty() and @actions.all((letter, action) => {
-    names = targets(action)
-    names != [letter.name]
-      and Set.of(names).size == names.size
-      and not names.any(name => @retired().has(name))
-  })
+fn Step.sources(self) -> List<Text> {
+  match self {
+    :merge(from, _) => from
+    :split(tag, _, _, _, _) | :retire(tag) => [tag]
+  }
 }
 
-pub fn Proposal.steps(self) -> List<Text> {
-  @actions.map((letter, action) => match action {
-    :merge(into) => clients.merge(letter.name, into.name)
-    :split(first, if_first, second, if_second) => clients.split(
-      letter.name,
-      first.name,
-      spelled(pruned(if_first)),
-      second.name,
-      spelled(pruned(if_second)),
-    )
-    :retire => clients.retire(letter.name)
-  })
+fn Step.targets(self) -> List<Text> {
+  match self {
+    :merge(_, into) => [into]
+    :split(_, first, _, second, _) => [first, second]
+    :retire(_) => []
+  }
 }
 
-// `placed` has each tag that needed placing, and the halves that were chosen.
-pub data Retagging { tags: List<Text>, placed: List<(Text, Text)> }
+pub fn retired_by(steps: [Step]) -> List<Text> {
+  steps.flat_map(step => step.sources().filter(tag => not step.targets().has(tag))).sorted()
+}
 
-pub fn Proposal.retag(self, paper: Paper) -> Retagging {
-  var tags = Set<Text>(), placed = List<(Text, Text)>()
-  for letter in Letter.all.filter(letter => paper.has(letter)) {
-    match @actions.get(letter) {
-      none => tags.add(letter.name)
-      some(:merge(into)) => tags.add(into.name)
-      some(:retire) => {}
-      some(:split(first, if_first, second, if_second)) => {
+fn has_repeats(names: [Text]) -> Bool { Set.of(names).size < names.size }
+
+// `halves` are separated by spaces.
+pub data Placing { tag: Text, halves: Text, is_needed: Bool }
+pub data Retagging { tags: List<Text>, placings: List<Placing> }
+
+pub fn retag(steps: [Step], paper: Paper, choice: Choice) -> Retagging {
+  var tags = Set<Text>(), placings = List<Placing>()
+  for tag in paper.tags {
+    match steps.first_where(step => step.sources().has(tag)) {
+      none => tags.add(tag)
+      some(:merge(_, into)) => tags.add(into)
+      some(:retire(_)) => {}
+      some(:split(_, first, if_first, second, if_second)) => {
         var halves = List<Text>()
-        if is_match(pruned(if_first), paper) { halves.push(first.name) }
-        if is_match(pruned(if_second), paper) { halves.push(second.name) }
-        if halves.is_empty() {
-          if paper.choice is :first | :both { halves.push(first.name) }
-          if paper.choice is :second | :both { halves.push(second.name) }
-          placed.push((letter.name, halves.join(" ")))
+        if is_match(if_first, paper) { halves.push(first) }
+        if is_match(if_second, paper) { halves.push(second) }
+        is_needed = halves.is_empty()
+        if is_needed or choice.overrules {
+          halves.clear()
+          if choice.halves is :first | :both { halves.push(first) }
+          if choice.halves is :second | :both { halves.push(second) }
+          placings.push(Placing { tag, halves: halves.join(" "), is_needed })
         }
 
         tags.extend(halves)
@@ -114,5 +135,89 @@ pub fn Proposal.retag(self, paper: Paper) -> Retagging {
     }
   }
 
-  Retagging { tags: tags.keys().sorted(), placed }
+  Retagging { tags: tags.keys().sorted(), placings }
 }
+
+// If it's loose, a tag that's retired outright is read as being on every article.
+pub fn rewritten(steps: [Step], rule: Rule, is_loose: Bool) -> Rule {
+  match rule {
+    :tag(tag) => match steps.first_where(step => step.sources().has(tag)) {
+      none => rule
+      some(:retire(_)) if is_loose => :group(:all_of, [])
+      some(step) => :group(:any_of, step.targets().map<Rule>(target => :tag(target)))
+    }
+    :word(_) => rule
+    :negated(inner) => :negated(rewritten(steps, inner, is_loose))
+    :group(join, parts) => :group(join, parts.map(part => rewritten(steps, part, is_loose)))
+  }
+}
+
+// ## The help center
+
+// An article's id is its position.
+pub data Center { active: List<Text>, retired: List<Text>, papers: List<Paper> }
+
+fn Center.pick(self, name: Name) -> Text { @active[Int(name) % @active.size] }
+
+fn Center.condition(self, sketch: Sketch, depth: Int = 3) -> Rule {
+  match sketch {
+    :tag(name) => :tag(@pick(name))
+    :word(word) => :word(word)
+    _ if depth == 0 => :word(:refund)
+    :negated(inner) => :negated(@condition(inner, depth - 1))
+    :group(join, parts) =>
+      :group(join, parts.first_items(3).map(part => @condition(part, depth - 1)))
+  }
+}
+
+pub fn Center.step_for(self, action: Action) -> Step {
+  match action {
+    :merge(one, others, into) => {
+      from = [@pick(one)] + others.first_items(2).map(name => @pick(name))
+      :merge(Set.of(from).keys(), into.name)
+    }
+    :split(tag, first, if_first, second, if_second) =>
+      :split(@pick(tag), first.name, @condition(if_first), second.name, @condition(if_second))
+    :retire(tag) => :retire(@pick(tag))
+  }
+}
+
+// Each reason that there is to refuse these steps.
+pub fn Center.objections(self, steps: [Step]) -> List<Text> {
+  targets = steps.flat_map(step => step.targets())
+  is_contradictory = has_repeats(steps.flat_map(step => step.sources()))
+    or steps.any(step => has_repeats(step.targets()) or step.targets() == step.sources())
+    or targets.any(tag => retired_by(steps).has(tag))
+
+  var codes = List<Text>()
+  if is_contradictory { codes.push("bad_steps") }
+  if targets.any(tag => @retired.has(tag)) { codes.push("retired_tag") }
+  codes
+}
+
+pub fn Center.after(self, steps: [Step], choices: [Choice]) -> Center {
+  retired = (@retired + retired_by(steps)).sorted()
+  named = Set.of(@active + steps.flat_map(step => step.targets())).keys()
+  papers = List.filled_by(@papers.size, at => Paper {
+    ..@papers[at],
+    tags: retag(steps, @papers[at], choices[at]).tags,
+  })
+
+  Center { active: named.filter(tag => not retired.has(tag)).sorted(), retired, papers }
+}
+
+pub fn Center.results(self, rule: Rule) -> List<Text> {
+  List.filled_by(@papers.size, at => at).filter(at => is_match(rule, @papers[at])).map(at => "{at}")
+}
+
+// Whether it would match an article with any of the active tags, or none.
+pub fn Center.matches_everything(self, rule: Rule) -> Bool {
+  List.filled_by(1 << @active.size, bits => bits).all(bits => {
+    tags = @active.filter(tag => ((bits >> (@active.find(tag) else 0)) & 1) == 1)
+    is_match(rule, Paper { words: [], tags })
+  })
+}
+
+pub fn without(ids: [Text], others: [Text]) -> List<Text> { ids.filter(id => not others.has(id)) }
+
+pub fn distance(a: [Text], b: [Text]) -> Int { without(a, b).size + without(b, a).size }
