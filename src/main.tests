@@ -258,6 +258,11 @@ test "a placement outlasts new conditions, but not new halves or its article" {
     _ = lee.put(change, change_body([split("billing", "bills", "faq", "refunds", "false")]))
     expect unplaced(lee, change) == "refund tax"
 
+    // Kept through a swap, this would put the article in the half that nobody chose.
+    _ = place(lee, change, "tax", "billing", "bills")
+    _ = lee.put(change, change_body([split("billing", "refunds", "false", "bills", "faq")]))
+    expect unplaced(lee, change) == "refund tax"
+
     _ = place(lee, change, "tax", "billing", "bills")
     _ = lee.delete("/articles/tax")
     _ = put_article(lee, "tax", "Another article", "billing")
@@ -393,6 +398,41 @@ test "a search that races a commit never keeps a retired tag" {
     // With no articles the search isn't affected, so it's either rewritten or refused.
     expect statuses == [200, 201] or statuses == [200, 409]
     expect column(olive.get("/searches"), "query") == if statuses[1] == 201 { "false" } else { "" }
+  })
+}
+
+test "an owner who loses the role during a commit either commits or is refused" {
+  with_server(() => {
+    (olive, pat, role) = (log_in_as_owner(), sign_up("pat"), role_path("pat"))
+    _ = olive.put(role, `{"role":"owner"}`)
+    add_tags(olive, "old")
+    change = submit(olive, [retire("old")])
+    reviewed = review(pat, change)
+    statuses = simulate(only: [], () => tasks.map_index(2, i => match i {
+      0 => olive.put(role, `{"role":"librarian"}`).status()
+      else => commit(pat, change, reviewed).status()
+    }))
+
+    expect statuses == [200, 200] or statuses == [200, 403]
+    expect olive.get("/tags").int_at("retired.size") == if statuses[1] == 200 { 1 } else { 0 }
+  })
+}
+
+test "of two changes that race to merge tags into each other, just one is committed" {
+  with_server(() => {
+    olive = log_in_as_owner()
+    add_tags(olive, "a b")
+    _ = put_article(olive, "pay", "Paying", "a b")
+    changes = [submit(olive, [merge("a", "b")]), submit(olive, [merge("b", "a")])]
+    reviews = changes.map(change => review(olive, change))
+    statuses = simulate(
+      only: [],
+      () => tasks.map_index(2, i => commit(olive, changes[i], reviews[i]).status()),
+    )
+
+    expect statuses == [200, 409] or statuses == [409, 200]
+    expect olive.get("/articles/pay").json_at("tags")
+      == if statuses[0] == 200 { `["b"]` } else { `["a"]` }
   })
 }
 
