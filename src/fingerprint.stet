@@ -23,12 +23,6 @@ pub proof fn one_review_has_one_outcome(reviewed: Trial, later: Trial) {
 
   if hashed(reviewed) == hashed(later) and json.try_decode<Outcome>(hashed(later)) returns decoded {
     prove json.is_copy(decoded, outcome_of(later))
-    prove json.is_copy(decoded, outcome_of(reviewed))
-    if decoded is some(outcome) {
-      copied_outcome_is_equal(outcome, outcome_of(reviewed))
-      copied_outcome_is_equal(outcome, outcome_of(later))
-    }
-
     outcome_is_complete(reviewed, later, outcome_of(reviewed), outcome_of(later))
   }
 }
@@ -255,12 +249,8 @@ proof fn same_effect(search: SearchTrial, a: Trial, twin: SearchTrial, b: Trial)
       }
     }
   } by {
+    // The same queries treat the same tags alike, before the change and after it.
     same_terms(search.before.query, article.before.tags, other.before.tags)
     same_terms(search.query, article.tags, other.tags)
   }
-}
-
-proof fn copied_outcome_is_equal(a: Outcome, b: Outcome) {
-  require json.is_copy(some(a), b)
-  claim a == b
 }

@@ -273,23 +273,6 @@ proof fn unaffected_stored_searches_keep_their_results(trial: Trial, before: Sta
       or any search in trial.searches { search.id == id and search.is_affected() }
   }
 
-  unaffected_searches_keep_their_results(trial)
-  prove every id: Text {
-    if before.articles.row(id) is some(was) {
-      any article in trial.articles { article.id == id and identical(article.before, was) }
-    }
-  }
-
-  prove every id: Text {
-    if before.searches.row(id) is some(was) {
-      any search in trial.searches { search.id == id and search.before == was }
-    }
-  }
-
-  prove every article in trial.articles {
-    after.articles.row(article.id) is some(saved) and saved.tags == article.tags
-  }
-
   prove every search in trial.searches {
     if not search.is_affected() { keeps_its_results(search.id, before, after) }
   } by {
@@ -322,10 +305,4 @@ proof fn searches_stay_current(trial: Trial, before: State, after: State) {
   require stores_tags(trial.plan, before.tags, after.tags)
   require stores_searches(trial, before.searches, after.searches)
   claim if searches_are_current(before) { searches_are_current(after) }
-
-  prove every id: Text {
-    if before.searches.row(id) is some(was) {
-      any search in trial.searches { search.id == id and search.before == was }
-    }
-  }
 }

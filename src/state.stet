@@ -105,10 +105,6 @@ pub fn State.remove_member(edit self, edit tx: Tx, _member_id: Str) {
   }
 
   ids = @searches.all_with_key(it => it.reader, tx.user_id).keys()
-  prove every id in ids {
-    @searches.row(id) is some(search) and search.reader == tx.user_id
-  }
-
   for id in ids {
     invariant every other: Text {
       @searches.row(other) == (old @searches).row(other)

@@ -49,16 +49,6 @@ pub fn plan_for(steps: [Step], state: State) -> Plan {
 
   var fates = Map<Text, Fate>()
   for at, step in steps {
-    invariant every i in 0..at {
-      every tag: Text {
-        if names(steps[i], tag) { fates.get(tag) is some(fate) and asks_for(steps[i], fate) }
-      }
-    }
-
-    invariant every tag, _ in fates {
-      state.tags.row(tag) is some(:active) and any i in 0..at { names(steps[i], tag) }
-    }
-
     asked = fates_of(step, "steps[{at}]", state)
     for done, (tag, fate) in asked {
       invariant every i in 0..at {
