@@ -53,6 +53,13 @@ test "a retired tag is read in the way that changes the fewest results" {
   expect outcome(plan, "x and old", ["x old", "x"]) == "false -0"
 }
 
+test "retiring a tag that a search leaves out doesn't cost it the articles that it had" {
+  plan = plan_of([("old", :dropped)])
+  expect outcome(plan, "x and not old", ["x", "x old", "x old"]) == "x +1 +2"
+  expect outcome(plan, "x and not old", ["x old"]) == "x +0"
+  expect outcome(plan, "(x and not old) or y", ["x", "x old", "x old", "y"]) == "x or y +1 +2"
+}
+
 test "a search isn't loosened until it matches everything" {
   expect outcome(plan_of([("old", :dropped)]), "old or x", ["old", "old", "x"]) == "x -0 -1"
 }
