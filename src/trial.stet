@@ -115,11 +115,14 @@ pub fn run(take plan: Plan, candidates: [Candidate], saved: [(Text, Search)]) ->
     }
   }
 
-  // A search is rewritten in another way only if the strict one would change its results.
+  // A search is rewritten in another way only to keep an article that the strict one would lose. So
+  // that never empties a search, or takes an article from one that needn't have lost any.
   claim every search in result.searches {
     strict = rewrite(old plan, search.before.query, :strict)
     search.query == strict or any article in result.articles {
-      holds(strict, article.tags) != holds(search.before.query, article.before.tags)
+      holds(search.before.query, article.before.tags)
+        and holds(search.query, article.tags)
+        and not holds(strict, article.tags)
     }
   }
 
