@@ -5,8 +5,9 @@ SPEC.md is silent on these. Each has the answer that the service gives today.
 
 - **What does a search become when one of its tags is retired with no successor?** The tag is read
   as being on no article, so `legacy or billing` becomes `billing`. That would leave
-  `legacy and billing` empty, so the tag is read as being on every article instead if the search
-  then gains and loses fewer articles, and doesn't become just `true`.
+  `legacy and billing` empty, so the tag is read as being on every article instead if that
+  keeps an article that would be lost, and the search then gains and loses fewer articles, and
+  doesn't become just `true`.
 - **What about an article that matches both sides of a split?** It takes both halves.
 - **What may a split's condition look at?** The article's tags before the change, and the words of
   its title. The service doesn't hold articles' bodies.

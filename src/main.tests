@@ -576,15 +576,16 @@ fn expect_rewritten(
 
   (strict, loose) =
     (model.rewritten(steps, search.rule, false), model.rewritten(steps, search.rule, true))
-  is_closer =
-    model.distance(center.results(loose), before) < model.distance(center.results(strict), before)
+  (if_strict, if_loose) = (center.results(strict), center.results(loose))
+  is_better = model.distance(if_loose, before) < model.distance(if_strict, before)
+    and model.without(before, if_strict).any(id => if_loose.has(id))
 
   // The loose reading is passed over if it simplifies to `true`. The model doesn't simplify, so for
   // one that matches everything, it only knows that the search mustn't end up as that word.
-  is_passed_over = is_closer and center.matches_everything(loose) and found != center.results(loose)
-  if is_closer { expect query != "true" }
+  is_passed_over = is_better and center.matches_everything(loose) and found != if_loose
+  if is_better { expect query != "true" }
 
-  rule = if is_closer and not is_passed_over { loose } else { strict }
+  rule = if is_better and not is_passed_over { loose } else { strict }
   expect found == center.results(rule)
   rule
 }

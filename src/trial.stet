@@ -151,18 +151,20 @@ fn try_article(plan: Plan, candidate: Candidate) -> ArticleTrial {
 
 data Indexes { before: Index, after: Index }
 
-// Reads retired tags strictly, unless reading them loosely keeps the search closer to its results.
+// Reads retired tags strictly, unless reading them loosely keeps an article that would be lost, and
+// leaves the search closer to its results.
 fn try_search(plan: Plan, indexes: Indexes, id: Str, search: Search) -> SearchTrial {
   found = indexes.before.select(search.query)
   strict = compare(id, search, found, rewrite(plan, search.query, :strict), indexes.after)
-  if not strict.is_affected() { return strict }
+  if strict.lost.is_empty() { return strict }
 
   // A search that matched everything from now on wouldn't be the one that its reader saved.
   loosened = rewrite(plan, search.query, :loose)
   if loosened == strict.query or loosened is :group(:all_of, []) { return strict }
 
   loose = compare(id, search, found, loosened, indexes.after)
-  if loose.distance() < strict.distance() { loose } else { strict }
+  keeps_an_article = not loose.lost.has_all(strict.lost)
+  if keeps_an_article and loose.distance() < strict.distance() { loose } else { strict }
 }
 
 fn compare(id: Str, search: Search, found: BitSet, take query: Query, after: Index) -> SearchTrial {
