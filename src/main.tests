@@ -363,6 +363,24 @@ test "a review is void once its outcome changes, and not before" {
   })
 }
 
+test "a review is void once a search would be rewritten in another way" {
+  with_server(() => {
+    olive = log_in_as_owner()
+    add_tags(olive, "x a b old")
+    _ = save_search(olive, "x and (not a or old)")
+    change = submit(olive, [merge("a", "b"), retire("old")])
+    shown = olive.get("{change}/trial/rewritten")
+    expect column(shown, "after") == "x and not b"
+
+    // This isn't retagged, gained or lost, but the search is loosened to keep it.
+    _ = put_article(olive, "late", "Late", "x b")
+    expect column(olive.get("{change}/trial/rewritten"), "after") == "x"
+    expect olive.get("{change}/trial").int_at("totals.affected") == 0
+    reply = commit(olive, change, shown.text_at("review"))
+    expect reply.status() == 409 and reply.text_at("error") == "stale_review"
+  })
+}
+
 // `simulate` runs this many times, with the server's tasks in a different order each time.
 test "edits that race a commit are either reviewed or refused" {
   with_server(() => {
