@@ -7,7 +7,7 @@ import sha256 { sha256, sha256_of }
 import ./plan { successors }
 import ./query { Query, holds, same_terms }
 import ./report { ArticleReport }
-import ./trial { ArticleTrial, SearchTrial, Trial, is_exact }
+import ./trial { ArticleTrial, SearchTrial, Trial, is_exact, is_read_as }
 
 pub fn fingerprint(trial: Trial) -> Text { codec.hex(sha256(hashed(trial))) }
 
@@ -42,6 +42,11 @@ spec fn is_repeated(reviewed: Trial, later: Trial) -> Bool {
       not search.is_affected() or any twin in later.searches {
         is_same_search(search, twin) and has_same_effect(search, reviewed, twin, later)
       }
+    }
+    // What any other search means afterward is settled by the plan, or else by the review.
+    and every search in reviewed.searches {
+      is_read_as(search, reviewed.plan, :strict)
+        or any twin in later.searches { is_same_search(search, twin) }
     }
 }
 
