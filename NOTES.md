@@ -32,9 +32,10 @@ SPEC.md is silent on these. Each has the answer that the service gives today.
 - Until an article is placed, the trial shows it with neither half.
 - A placement overrules the conditions. It lasts until its article or change is deleted, or a
   revision renames or swaps the split's halves.
-- A review is void once a tag's successors, an affected search's name or query, or an article that's
-  retagged, gained or lost is different. Other edits leave it valid, even new conditions that give
-  every article the same tags.
+- A review is void once any of these is different: a tag's successors; an article that's retagged,
+  gained or lost; or the name or query of a search that's affected, or that reads a retired tag as
+  on every article. Other edits leave it valid, even new conditions that give every article the same
+  tags.
 - A commit changes only the tags of articles and the queries of searches.
 - Several changes may be open. One that names a tag which has since been retired has to be revised.
 - A committed change keeps its steps, who committed it, when, and its totals. Its lists of gains and

@@ -77,8 +77,11 @@ spec fn has_same_effect(search: SearchTrial, a: Trial, twin: SearchTrial, b: Tri
 data TagOutcome { name: Text, successors: List<Text> }
 data SearchOutcome { id: Text, name: Text, before: Query, after: Query }
 
-// The affected searches, and the articles that are retagged, gained or lost. These settle what each
-// search gains and loses, which could take 100 million ids to list.
+// A search is read loosely because of articles that the outcome may not have, so it's listed too.
+fn is_in_outcome(search: SearchTrial) -> Bool { search.is_affected() or search.reading is :loose }
+
+// Those searches, and the articles that are retagged, gained or lost. These settle what each search
+// gains and loses, which could take 100 million ids to list.
 data Outcome is Json {
   tags: List<TagOutcome>,
   searches: List<SearchOutcome>,
@@ -129,7 +132,7 @@ spec fn describes_search(item: SearchOutcome, search: SearchTrial) -> Bool {
 
 spec fn lists_searches(listed: [SearchOutcome], trial: Trial) -> Bool {
   every search in trial.searches {
-    not search.is_affected() or any item in listed { describes_search(item, search) }
+    not is_in_outcome(search) or any item in listed { describes_search(item, search) }
   }
     and every item in listed {
       any search in trial.searches { describes_search(item, search) }
@@ -141,7 +144,7 @@ fn search_outcomes(trial: Trial) -> List<SearchOutcome> {
 
   var listed = List<SearchOutcome>()
   for search in trial.searches {
-    if not search.is_affected() { continue }
+    if not is_in_outcome(search) { continue }
     listed.push(SearchOutcome {
       id: search.id,
       name: search.before.name,
@@ -223,7 +226,7 @@ proof fn outcome_is_complete(a: Trial, b: Trial, of_a: Outcome, of_b: Outcome) {
   }
 
   prove every search in a.searches {
-    not search.is_affected() or any twin in b.searches { is_same_search(search, twin) }
+    not is_in_outcome(search) or any twin in b.searches { is_same_search(search, twin) }
   }
 
   prove every search in a.searches {

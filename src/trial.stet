@@ -14,7 +14,14 @@ pub fn ArticleTrial.is_retagged(self) -> Bool { @tags != @before.tags }
 pub fn ArticleTrial.is_unplaced(self) -> Bool { not @unplaced.is_empty() }
 
 // `gained` and `lost` are positions in the trial's articles.
-pub data SearchTrial { id: Text, before: Search, query: Query, gained: BitSet, lost: BitSet }
+pub data SearchTrial {
+  id: Text,
+  before: Search,
+  reading: Reading,
+  query: Query,
+  gained: BitSet,
+  lost: BitSet,
+}
 
 pub fn SearchTrial.is_rewritten(self) -> Bool { @query != @before.query }
 
@@ -43,7 +50,7 @@ pub type Trial {
     every tag in article.tags { article.before.tags.has(tag) or is_target(@plan, tag) }
   }
   claim every search in @searches { names_no_other_tag(search, @plan) }
-  claim every search in @searches { follows_its_tags(search, @plan) }
+  claim every search in @searches { is_read_as(search, @plan, search.reading) }
 
 // Whether a search is said to gain and lose just the articles that it does.
 pub spec fn is_exact(search: SearchTrial, articles: [ArticleTrial]) -> Bool {
@@ -72,12 +79,7 @@ pub spec fn names_no_other_tag(search: SearchTrial, plan: Plan) -> Bool {
   }
 }
 
-// Whether a search now asks for the successors of the tags that it asked for, in one of the
-// readings.
-pub spec fn follows_its_tags(search: SearchTrial, plan: Plan) -> Bool {
-  is_read_as(search, plan, :strict) or is_read_as(search, plan, :loose)
-}
-
+// Whether a search now asks for the successors of the tags that it asked for, in this reading.
 pub spec fn is_read_as(search: SearchTrial, plan: Plan, reading: Reading) -> Bool {
   every tags: Set<Text> {
     holds(search.query, tags) == holds_as_read(plan, search.before.query, reading, tags)
@@ -155,23 +157,30 @@ data Indexes { before: Index, after: Index }
 // leaves the search closer to its results.
 fn try_search(plan: Plan, indexes: Indexes, id: Str, search: Search) -> SearchTrial {
   found = indexes.before.select(search.query)
-  strict = compare(id, search, found, rewrite(plan, search.query, :strict), indexes.after)
+  strict = compare(id, search, found, :strict, rewrite(plan, search.query, :strict), indexes.after)
   if strict.lost.is_empty() { return strict }
 
   // A search that matched everything from now on wouldn't be the one that its reader saved.
   loosened = rewrite(plan, search.query, :loose)
   if loosened == strict.query or loosened is :group(:all_of, []) { return strict }
 
-  loose = compare(id, search, found, loosened, indexes.after)
+  loose = compare(id, search, found, :loose, loosened, indexes.after)
   keeps_an_article = not loose.lost.has_all(strict.lost)
   if keeps_an_article and loose.distance() < strict.distance() { loose } else { strict }
 }
 
-fn compare(id: Str, search: Search, found: BitSet, take query: Query, after: Index) -> SearchTrial {
+fn compare(
+  id: Str,
+  search: Search,
+  found: BitSet,
+  reading: Reading,
+  take query: Query,
+  after: Index,
+) -> SearchTrial {
   var gained = after.select(query), lost = copy found
   lost.remove_all(gained)
   gained.remove_all(found)
-  SearchTrial { id, before: search, query, gained, lost }
+  SearchTrial { id, before: search, reading, query, gained, lost }
 }
 
 // The rule for the reader of a search that isn't shown to the owner.

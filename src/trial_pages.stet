@@ -5,7 +5,8 @@ import ./paging { Wanted }
 import ./report { ArticleReport, SearchReport }
 import ./trial { ArticleTrial, SearchTrial, Trial }
 
-// `next` is the id of the page's last item. Pages that have the same `review` belong together.
+// `next` is the id of the page's last item. Pages that have the same `review` belong together,
+// though rewritten searches that it doesn't cover may come and go between them.
 pub data TrialPage<T> { review: Text, items: List<T>, next: Text? }
 pub TrialPage<T: Json> is Json { writes_null = true }
 
