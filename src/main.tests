@@ -640,6 +640,15 @@ test "an owner removes a reader, whose searches go too" {
   })
 }
 
+test "someone whose password is too short is told how long it has to be" {
+  with_server(() => {
+    refused = anonymous().post("/join", `{"name":"ann","password":"short"}`)
+    expect refused.status() == 400 and refused.text_at("error") == "bad_password"
+    expect refused.text_at("message").contains("at least 8 characters")
+    expect not refused.body.contains(`"tag"`)
+  })
+}
+
 test "an old session needs the password to delete the account" {
   with_server(() => {
     ann = sign_up("ann")
