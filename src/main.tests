@@ -649,6 +649,22 @@ test "someone whose password is too short is told how long it has to be" {
   })
 }
 
+data PlainRefusal is json.Json { error: Text, message: Text, field: Text? }
+
+test "a refusal about an account is a finished sentence, and names no tag" (
+  name: Text,
+  password: Text,
+) {
+  with_server(() => {
+    body = json.object().put("name", name).put("password", password).finish()
+    for path in ["/join", "/join", "/login"] {
+      reply = anonymous().post(path, body)
+      if reply.status() == 200 { continue }
+      expect not json.decode_strict<PlainRefusal>(reply.body).message.contains("\{")
+    }
+  })
+}
+
 test "an old session needs the password to delete the account" {
   with_server(() => {
     ann = sign_up("ann")
