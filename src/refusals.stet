@@ -27,7 +27,8 @@ pub fn parse_query(field: Str, text: Str) -> Query {
 
 // Sends `{"error": code, "message": sentence}`, and a "tag" if the refusal is about one.
 pub fn respond(request: Request, failure: error.Error) -> Response {
-  some((sentence, [(_, tag)])) = failure.sentence() else return http.coded_errors(request, failure)
+  some((sentence, [("tag", tag)])) =
+    failure.sentence() else return http.coded_errors(request, failure)
   body = json.object()
     .put("error", failure.client_code())
     .put("message", sentence.replace(`{tag}`, tag))
