@@ -26,3 +26,8 @@ test "a title's words are terms, whatever their case and punctuation" {
   article = Article { title: "Can't pay? CAFE\u{301}-2", tags: Set.of<Text>(["faq"]) }
   expect article.terms().keys().join(" ") == "faq title:can title:t title:pay title:café title:2"
 }
+
+test "an emoji doesn't hide the word after it" {
+  article = Article { title: "\u{26a0}\u{fe0f}Refund policy", tags: Set() }
+  expect article.terms().keys().join(" ") == "title:refund title:policy"
+}
