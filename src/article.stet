@@ -31,3 +31,15 @@ test "an emoji doesn't hide the word after it" {
   article = Article { title: "\u{26a0}\u{fe0f}Refund policy", tags: Set() }
   expect article.terms().keys().join(" ") == "title:refund title:policy"
 }
+
+test "every emoji separates words, however it's presented" {
+  ranges = unicode.property_ranges("Emoji") else panic("Unicode has that property")
+  ending = each("\u{fe0e}", "\u{fe0f}", "\u{fe0f}\u{20e3}", "\u{fe0f}\u{200d}")
+  for range in ranges.chunks(2) {
+    for code in range[0]..=range[1] {
+      emoji = Char.of(u32(code)) else panic("an emoji is a character")
+      terms = Article { title: "Pay {emoji}{ending}Refund{ending}", tags: Set() }.terms()
+      expect terms.has("title:pay") and terms.has("title:refund")
+    }
+  }
+}
