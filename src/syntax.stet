@@ -85,8 +85,10 @@ fn is_term(token: Str) -> Bool {
   not word.is_empty() and word.chars.all(is_in_word)
 }
 
-// A title's words are its runs of letters, digits and combining marks.
+// A title's words are its runs of letters, digits and combining marks, apart from the marks that
+// end an emoji.
 pub fn is_in_word(c: Char) -> Bool {
+  if c is '\u{fe0e}' | '\u{fe0f}' | '\u{20e3}' { return false }
   unicode.is_letter(c) or unicode.is_digit(c) or unicode.category(c).label.starts_with("M")
 }
 
