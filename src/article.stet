@@ -43,3 +43,9 @@ test "every emoji separates words, however it's presented" {
     }
   }
 }
+
+test "a condition finds a word whose capitals are spelled differently" {
+  (title, word) =
+    each(("STRASSE", "straße"), ("Straße", "STRASSE"), ("ΟΔΟΣ.GR", "οδος"), ("Σ", "Σ"))
+  expect syntax.parse("title:{word}").matches(Article { title, tags: Set() }.terms())
+}
