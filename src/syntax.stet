@@ -93,7 +93,7 @@ pub fn is_in_word(c: Char) -> Bool {
 }
 
 // Gives a query and a title one spelling, however they were typed.
-pub fn folded(text: Str) -> Text { unicode.nfc(unicode.lower(text)) }
+pub fn folded(text: Str) -> Text { unicode.name_key(text) }
 
 pub fn parse(text: Str) -> Query {
   lowered = folded(text)
