@@ -92,6 +92,16 @@ test "the deepest search survives a split and a restart" {
   })
 }
 
+test "a deep search can be saved again as it's shown" {
+  with_server(() => {
+    olive = log_in_as_owner()
+    add_tags(olive, "a b")
+    search = save_search(olive, "a or b and (".repeat(6) + "a or b and a" + ")".repeat(6))
+    shown = olive.get("/searches/{search}").text_at("query")
+    expect olive.post("/searches", search_body(shown)).status() == 201
+  })
+}
+
 test "a search is refused if it's malformed or names anything but an active tag" {
   with_server(() => {
     ann = sign_up("ann")
