@@ -45,3 +45,21 @@ test "any text is read or refused, and what's read is written exactly" (text: Te
   parsed = parse(text) catch _ { return }
   expect parse(write(parsed)) == parsed
 }
+
+// What may come before a query, to put it one level deeper.
+table Level | opening: Str {
+  negation  | "not "
+  bracket   | "("
+  in_and    | "a and ("
+  in_or     | "a or ("
+  in_both   | "a or b and ("
+  in_not    | "a or b and not ("
+}
+
+test "a query that's accepted is accepted as it's written, at any depth" (levels: [Level; 70]) {
+  for depth in 0..=levels.size {
+    opening = levels[..depth].map(level => level.opening).join("")
+    parsed = parse(opening + "a" + ")".repeat(opening.count("("))) catch _ { continue }
+    expect parse(write(parsed)) == parsed
+  }
+}
