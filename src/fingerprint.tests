@@ -55,9 +55,8 @@ test "a review leaves out what the change doesn't touch, and the order of tags a
 }
 
 test "the deepest search can be reviewed once it's split" {
-  levels = List.filled_by(12, i => "t{2 * i} or t{2 * i + 1} and (").join("")
-  query = levels + "t24 or t25 and t26" + ")".repeat(12)
-  tags = List.filled_by(13, i => "t{2 * i + 1} ").join("") + "x"
-  plan = plan_of([("t26", split("x", "true", "y", "false"))])
+  query = samples.deepest_query()
+  tags = List.filled_by(16, i => "t{2 * i} ").join("") + "x"
+  plan = plan_of([("t31", split("x", "true", "y", "false"))])
   expect review_of(plan, [("1", tags)], [query]) != review_of(plan, [("1", tags)], [])
 }

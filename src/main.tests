@@ -80,15 +80,14 @@ test "a reader saves a search, runs it, edits it and deletes it" {
 test "the deepest search survives a split and a restart" {
   with_server(() => {
     olive = log_in_as_owner()
-    add_tags(olive, List.filled_by(27, i => "t{i}").join(" "))
-    levels = List.filled_by(12, i => "t{2 * i} or t{2 * i + 1} and (").join("")
-    search = save_search(olive, levels + "t24 or t25 and t26" + ")".repeat(12))
-    change = submit(olive, [split("t26", "x", "true", "y", "false")])
+    add_tags(olive, List.filled_by(32, i => "t{i}").join(" "))
+    search = save_search(olive, samples.deepest_query())
+    change = submit(olive, [split("t31", "x", "true", "y", "false")])
     expect commit(olive, change, review(olive, change)).status() == 200
 
     kill()
     start([])
-    expect olive.get("/searches/{search}").text_at("query").contains("t25 and (x or y)")
+    expect olive.get("/searches/{search}").text_at("query").contains("t30 and (x or y)")
   })
 }
 

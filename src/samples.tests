@@ -33,3 +33,9 @@ pub fn split(first: Str, first_condition: Str, second: Str, second_condition: St
 }
 
 pub fn plan_of(fates: [(Text, Fate)]) -> Plan { Plan(Map.of_pairs(fates)) }
+
+// The deepest query that's accepted. It names t0 to t31, and splitting t31 makes it deeper still.
+pub fn deepest_query() -> Text {
+  levels = List.filled_by(30, i => "t{i} {if i % 2 == 0 { "and" } else { "or" }} (")
+  levels.join("") + "t30 and t31" + ")".repeat(30)
+}

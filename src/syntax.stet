@@ -5,9 +5,12 @@ import unicode
 import ./query { Join, Query, title_prefix }
 import ./tag
 
-// These bound the work of a trial, which runs every saved search.
+// This bounds the work of a trial, which runs every saved search.
 pub const max_words = 64
-pub const max_nesting = 12
+
+// `write` adds parentheses, but never nests a query more deeply than it has words. So with this
+// limit, it can't make a query too deep to be read back.
+pub const max_nesting = max_words
 
 pub type QueryText = Text where it.size <= 2000
 
@@ -15,7 +18,7 @@ pub type SyntaxError = too_long | too_deep | expected_term | expected_operator |
 
 pub table SyntaxError.message(self) -> Literal {
   :too_long          => "has more than 64 words"
-  :too_deep          => "is nested more than 12 deep"
+  :too_deep          => "is nested more than 64 deep"
   :expected_term     => "needs a tag's name, `not` or `(` where it has something else"
   :expected_operator => "needs `and` or `or` between its parts"
   :unclosed          => "has a `(` with no `)`"

@@ -26,15 +26,15 @@ test "a malformed query is refused" {
 test "a query's length and depth are limited" {
   expect parse("not a" + " or a".repeat(31)).terms().size == 32
   expect parse("a" + " or a".repeat(32)) fails :too_long
-  expect tidy("(".repeat(12) + "a" + ")".repeat(12)) == "a"
-  expect parse("(".repeat(each(13, 2000)) + "a") fails :too_deep
-  expect parse("not ".repeat(13) + "a") fails :too_deep
+  expect tidy("(".repeat(64) + "a" + ")".repeat(64)) == "a"
+  expect parse("(".repeat(each(65, 2000)) + "a") fails :too_deep
+  expect parse("not (".repeat(32) + "not a") fails :too_deep
 }
 
 test "what's written reads back with the same meaning" (shape: Shape) {
   original = shape.query()
   read_back = parse(write(original)) catch e {
-    expect e is :too_long | :too_deep
+    expect e is :too_long
     return
   }
 
