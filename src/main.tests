@@ -312,6 +312,31 @@ test "an owner commits a change once its articles are placed" {
   })
 }
 
+test "an article and a search that a split takes past their limits can still be renamed" {
+  with_server(() => {
+    olive = log_in_as_owner()
+    tags = List.filled_by(32, i => "t{i}")
+    add_tags(olive, tags.join(" "))
+    _ = put_article(olive, "pay", "Paying", tags[..20].join(" "))
+    search = "/searches/" + save_search(olive, tags.join(" or "))
+    change = submit(olive, [split("t0", "x", "true", "y", "true")])
+    expect commit(olive, change, review(olive, change)).status() == 200
+
+    held = texts_at(olive.get("/articles/pay"), "tags").join(" ")
+    expect put_article(olive, "pay", "How to pay", held).status() == 200
+    query = olive.get(search).text_at("query")
+    renamed = json.object().put("name", "Money").put("query", query).finish()
+    expect olive.put(search, renamed).status() == 200
+
+    // Nobody can take them further past by hand, or start another that's as large.
+    expect put_article(olive, "pay", "Paying", "{held} t31").text_at("field") == "tags"
+    expect put_article(olive, "copy", "Paying", held).text_at("field") == "tags"
+    expect olive.put(search, search_body("{query} or t31")).text_at("field") == "query"
+    expect olive.post("/searches", renamed).text_at("field") == "query"
+    expect olive.put(search, search_body("x" + " ".repeat(2000))).text_at("field") == "query"
+  })
+}
+
 test "a retired tag can't get back in" {
   with_server(() => {
     Example { lee, ann, change, .. } = set_up_example()
