@@ -337,6 +337,35 @@ test "an article and a search that a split takes past their limits can still be 
   })
 }
 
+type TagSize = Int where 4 <= it <= 40
+type TagCount = Int where 1 <= it <= 32
+
+test "whatever commits leave can be sent back as it's shown, and is then the same" (
+  size: TagSize,
+  split_counts: [TagCount; 2],
+) {
+  set_time_limit(120s)
+  with_server(() => {
+    olive = log_in_as_owner()
+    tags = List.filled_by(32, i => "t{i}".pad_end(size, '-'))
+    add_tags(olive, tags.join(" "))
+    _ = put_article(olive, "pay", "Paying", tags[..20].join(" "))
+    search = "/searches/" + save_search(olive, "not " + tags.join(" and "))
+    for round, count in split_counts {
+      change = submit(olive, List.filled_by(count, i => {
+        split(tags[i], tags[i], "true", "{round}-{i}".pad_end(size, '-'), "true")
+      }))
+
+      expect commit(olive, change, review(olive, change)).status() == 200
+
+      (before, held) = (everything(olive), texts_at(olive.get("/articles/pay"), "tags"))
+      expect put_article(olive, "pay", "Paying", held.join(" ")).status() == 200
+      expect olive.put(search, search_body(olive.get(search).text_at("query"))).status() == 200
+      expect everything(olive) == before
+    }
+  })
+}
+
 test "a retired tag can't get back in" {
   with_server(() => {
     Example { lee, ann, change, .. } = set_up_example()
