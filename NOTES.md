@@ -45,7 +45,8 @@ SPEC.md is silent on these. Each has the answer that the service gives today.
 - A tag's name is 1 to 40 of a-z, 0-9, `-` and `_`, and not a keyword of queries. An article's id is
   1 to 80 letters, digits, `-` and `_`.
 - An article is sent with at most 20 tags and a title of 300 bytes. A query is sent with at most 64
-  words, nested 64 deep. A split may take either past its limit, and it then still works, but has
-  to be shortened to be sent again.
+  words and 2,000 bytes, nested 64 deep. A split may take either past its limit. The article may
+  then be sent with any of the tags that it has, and the search with its query just as it's shown,
+  in a request of up to 64 KiB. Any other edit has to fit the limits.
 - A reader has at most 100 searches. A change is at most 256 KiB as it's sent, and its commit is
   refused if it would write over 64 MiB.

@@ -33,14 +33,23 @@ fn show(_: SignedIn<Text>, id: Str) -> ArticleView {
 }
 
 type Title = Text where 1 <= it.size <= 300, "must be 1 to 300 bytes"
-type TagList = List<TagName> where it.size <= 20, "can have at most 20 tags"
-data NewArticle is Json { title: Title, tags: TagList }
+data NewArticle is Json { title: Title, tags: List<TagName> }
+
+const max_tags = 20
 
 fn save(caller: Staff<Text>, request: Request, id: ArticleId, new: NewArticle) -> Response {
   database.write(request, caller, (state, _) => {
-    for tag in new.tags { state.require_active(tag) }
     article = Article { title: new.title, tags: Set.of(new.tags.map<Text>(tag => tag)) }
-    status: u16 = if state.articles.has(id) { 200 } else { 201 }
+    stored = state.articles.get(id)
+
+    // An article may keep the tags that it has, since a split can take it past the limit.
+    adds_no_tag = stored is some(was) and was.tags.has_all(article.tags)
+    if new.tags.size > max_tags and not adds_no_tag {
+      fail error.with_field(error.bad_request("can have at most 20 tags"), "tags")
+    }
+
+    for tag in new.tags { state.require_active(tag) }
+    status: u16 = if stored is none { 201 } else { 200 }
     state.articles.put(id, article)
     http.json_of(status, view(id, article))
   })

@@ -113,10 +113,11 @@ fn results(
 }
 
 type SearchName = Text where 1 <= it.size <= 200, "must be 1 to 200 bytes"
-data NewSearch is Json { name: SearchName, query: QueryText }
+data NewSearch is Json { name: SearchName, query: Text }
 
 fn NewSearch.checked(self, state: State, reader: Str) -> Search {
-  query = refusals.parse_query("query", @query)
+  text = error.check_field("query", QueryText.of(@query), "must have at most 2000 bytes")
+  query = refusals.parse_query("query", text)
   for term in query.terms() { state.require_active(term) }
   Search { reader, name: @name, query }
 }
@@ -131,8 +132,15 @@ fn create(caller: SignedIn<Text>, request: Request, new: NewSearch) -> Response 
 
 fn replace_search(caller: SignedIn<Text>, request: Request, id: Str, new: NewSearch) -> Response {
   database.write(request, caller, (state, tx) => {
-    _ = own_search(state, tx.user_id, id)
-    search = new.checked(state, tx.user_id)
+    stored = own_search(state, tx.user_id, id)
+
+    // A search may keep the query that it has, since a split can take it past the limits.
+    search = if new.query == syntax.write(stored.query) {
+      Search { ..stored, name: new.name }
+    } else {
+      new.checked(state, tx.user_id)
+    }
+
     state.searches.put(id, search)
     http.json_of(200, view(id, search))
   })
