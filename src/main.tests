@@ -703,6 +703,14 @@ test "an owner removes a reader, whose searches go too" {
   })
 }
 
+test "the last owner can't leave" {
+  with_server(() => {
+    olive = log_in_as_owner()
+    expect olive.delete("/me").status() == 409
+    expect olive.get("/members").status() == 200
+  })
+}
+
 test "someone whose password is too short is told how long it has to be" {
   with_server(() => {
     refused = anonymous().post("/join", `{"name":"ann","password":"short"}`)
