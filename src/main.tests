@@ -711,6 +711,27 @@ test "the last owner can't leave" {
   })
 }
 
+type Ousting = leave | remove_self | demote_self | remove_other | demote_other
+
+test "whatever two owners do to their accounts at once, one of them is still an owner" {
+  set_time_limit(120s)
+  oustings = [each(Ousting.all), each(Ousting.all)]
+  with_server(() => {
+    (owners, roles) = ([log_in_as_owner(), sign_up("pat")], [role_path("olive"), role_path("pat")])
+    _ = owners[0].put(roles[1], `{"role":"owner"}`)
+    _ = simulate(only: [], () => tasks.map_index(2, i => {
+      role = roles[if oustings[i] is :remove_other | :demote_other { 1 - i } else { i }]
+      match oustings[i] {
+        :leave => owners[i].delete("/me")
+        :remove_self | :remove_other => owners[i].delete(role.trim_suffix("/role"))
+        :demote_self | :demote_other => owners[i].put(role, `{"role":"librarian"}`)
+      }
+    }))
+
+    expect owners.any(owner => owner.get("/members").status() == 200)
+  })
+}
+
 test "someone whose password is too short is told how long it has to be" {
   with_server(() => {
     refused = anonymous().post("/join", `{"name":"ann","password":"short"}`)
