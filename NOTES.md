@@ -41,7 +41,8 @@ SPEC.md is silent on these. Each has the answer that the service gives today.
 - A committed change keeps its steps, who committed it, when, and its totals. Its lists of gains and
   losses aren't kept, and readers aren't notified.
 - Staff see a search's name and query in a trial, but not whose it is.
-- An owner can't change their own role. A member's searches are deleted with their account.
+- An owner can't change their own role or delete their own account. A member's searches are deleted
+  with their account.
 - A tag's name is 1 to 40 of a-z, 0-9, `-` and `_`, and not a keyword of queries. An article's id is
   1 to 80 letters, digits, `-` and `_`.
 - An article is sent with at most 20 tags and a title of 300 bytes. A query is sent with at most 64

@@ -40,6 +40,11 @@ fn log_out(caller: SignedIn<Text>, request: Request) -> Response {
 
 // Ten minutes after logging in, a member has to send their password to do this.
 fn leave(caller: SignedIn<Text>, request: Request) -> Response {
+  // So that there's always an owner, as in `set_role`.
+  if caller.role >= access.owner_rank {
+    fail error.conflict("another owner has to remove you, or change your role", code: "own_account")
+  }
+
   password = account.password_if_sent(request)
   members.delete_account(request, caller, password, database, password_grace: 600s)
 }
