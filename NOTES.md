@@ -7,12 +7,24 @@ SPEC.md is silent on these. Each has the answer that the service gives today.
   as being on no article, so `legacy or billing` becomes `billing`. That would leave
   `legacy and billing` empty, so the tag is read as being on every article instead if that
   keeps an article that would be lost, and the search then gains and loses fewer articles, and
-  doesn't become just `true`.
+  doesn't become just `true`. It may still become a longer query that matches everything. All of a
+  search's retired tags are read the same way, so `billing and old and not legacy` becomes `false`
+  if both are retired. Reading each by itself could leave `billing`.
 - **What about an article that matches both sides of a split?** It takes both halves.
 - **What may a split's condition look at?** The article's tags before the change, and the words of
-  its title. The service doesn't hold articles' bodies.
+  its title. The service doesn't hold articles' bodies. A word has to match whole, so a condition
+  can't find part of a Chinese or Japanese phrase, or a word that has a soft hyphen in it.
 - **May a retired name be used again?** No, so an out-of-date client can't bring a tag back.
 - **Must the owner be someone other than the author?** No. An owner can do all that a librarian can.
+- **Who may join?** Anyone who can reach the service. So a stranger with 100 accounts can use up all
+  10,000 searches in seconds, and a reader who keeps renaming an affected search can keep any review
+  from being committed. An owner can remove a member, but nothing shows whose the searches are.
+  Joining could need an invitation, or owners could be shown each search's reader.
+- **Should a reader learn that their search changed?** They aren't told, and a committed change keeps
+  only its totals. The lists of gains and losses could be kept, and shown to each search's reader.
+- **Should a trial warn of a commit that's too large?** It doesn't. A change that would make over
+  10,000 tags, or write over 64 MiB, is only refused at its commit. The second can be sent as smaller
+  changes. The first can't, since retired tags count, and at 10,000 no tag can be given a new name.
 
 ## Rules that must always hold
 1. My saved search returns exactly the same articles after a change, or else the owner was shown it,
@@ -38,8 +50,8 @@ SPEC.md is silent on these. Each has the answer that the service gives today.
   tags.
 - A commit changes only the tags of articles and the queries of searches.
 - Several changes may be open. One that names a tag which has since been retired has to be revised.
-- A committed change keeps its steps, who committed it, when, and its totals. Its lists of gains and
-  losses aren't kept, and readers aren't notified.
+- Any librarian may revise any open change. Its author stays whoever submitted it.
+- A committed change keeps its steps, who committed it, when, and its totals.
 - Staff see a search's name and query in a trial, but not whose it is.
 - An owner can't change their own role or delete their own account. A member's searches are deleted
   with their account.
@@ -49,5 +61,4 @@ SPEC.md is silent on these. Each has the answer that the service gives today.
   words and 2,000 bytes, nested 64 deep. A split may take either past its limit. The article may
   then be sent with any of the tags that it has, and the search with its query just as it's shown,
   in a request of up to 64 KiB. Any other edit has to fit the limits.
-- A reader has at most 100 searches. A change is at most 256 KiB as it's sent, and its commit is
-  refused if it would write over 64 MiB.
+- A reader has at most 100 searches. A change is at most 256 KiB as it's sent.
