@@ -35,7 +35,7 @@ fn show(_: SignedIn<Text>, id: Str) -> ArticleView {
 type Title = Text where 1 <= it.size <= 300, "must be 1 to 300 bytes"
 data NewArticle is Json { title: Title, tags: List<TagName> }
 
-const max_tags = 20
+const max_tags_per_article = 20
 
 fn save(caller: Staff<Text>, request: Request, id: ArticleId, new: NewArticle) -> Response {
   database.write(request, caller, (state, _) => {
@@ -44,7 +44,7 @@ fn save(caller: Staff<Text>, request: Request, id: ArticleId, new: NewArticle) -
 
     // An article may keep the tags that it has, since a split can take it past the limit.
     adds_no_tag = stored is some(was) and was.tags.has_all(article.tags)
-    if new.tags.size > max_tags and not adds_no_tag {
+    if new.tags.size > max_tags_per_article and not adds_no_tag {
       fail error.with_field(error.bad_request("can have at most 20 tags"), "tags")
     }
 

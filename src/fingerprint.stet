@@ -80,8 +80,8 @@ data SearchOutcome { id: Text, name: Text, before: Query, after: Query }
 // A search is read loosely because of articles that the outcome may not have, so it's listed too.
 fn is_in_outcome(search: SearchTrial) -> Bool { search.is_affected() or search.reading is :loose }
 
-// Those searches, and the articles that are retagged, gained or lost. These settle what each search
-// gains and loses, which could take 100 million ids to list.
+// The affected and loosened searches, and the articles that are retagged, gained or lost. These
+// settle what each search gains and loses, which could take 100 million ids to list.
 data Outcome is Json {
   tags: List<TagOutcome>,
   searches: List<SearchOutcome>,
