@@ -10,21 +10,8 @@ SPEC.md is silent on these. Each has the answer that the service gives today.
   doesn't become just `true`. It may still become a longer query that matches everything. All of a
   search's retired tags are read the same way, so `billing and old and not legacy` becomes `false`
   if both are retired. Reading each by itself could leave `billing`.
-- **What about an article that matches both sides of a split?** It takes both halves.
-- **What may a split's condition look at?** The article's tags before the change, and the words of
-  its title. The service doesn't hold articles' bodies. A word has to match whole, so a condition
-  can't find part of a Chinese or Japanese phrase, or a word that has a soft hyphen in it.
-- **May a retired name be used again?** No, so an out-of-date client can't bring a tag back.
-- **Must the owner be someone other than the author?** No. An owner can do all that a librarian can.
-- **Who may join?** Anyone who can reach the service. So a stranger with 100 accounts can use up all
-  10,000 searches in seconds, and a reader who keeps renaming an affected search can keep any review
-  from being committed. An owner can remove a member, but nothing shows whose the searches are.
-  Joining could need an invitation, or owners could be shown each search's reader.
 - **Should a reader learn that their search changed?** They aren't told, and a committed change keeps
   only its totals. The lists of gains and losses could be kept, and shown to each search's reader.
-- **Should a trial warn of a commit that's too large?** It doesn't. A change that would make over
-  10,000 tags, or write over 64 MiB, is only refused at its commit. The second can be sent as smaller
-  changes. The first can't, since retired tags count, and at 10,000 no tag can be given a new name.
 
 ## Rules that must always hold
 1. My saved search returns exactly the same articles after a change, or else the owner was shown it,
@@ -34,8 +21,20 @@ SPEC.md is silent on these. Each has the answer that the service gives today.
 4. Only an owner commits, and what's committed is what they reviewed, all of it or none.
 5. Simplifying my search never changes which articles it matches.
 6. No other reader sees or changes my saved searches.
+7. Nobody but an owner is told whose someone else's search is.
+8. Once an owner has closed joining, nobody joins until an owner opens it, even by a request that
+   was already under way.
 
 ## Other rules
+The owner has settled these five:
+- An article that matches both sides of a split takes both halves.
+- A condition sees the article's tags before the change, and the whole words of its title.
+- A retired name is never used again.
+- An owner may commit their own change.
+- A change that would make over 10,000 tags, counting retired ones, or write over 64 MiB, is refused
+  only at its commit.
+
+The rest:
 - A change's steps all happen at once. A tag is merged, split or retired by one step at most, and
   nothing may lead to a tag that the change retires.
 - A merge or a split may lead to a new name or to an active tag. A split may keep the old name for
@@ -52,7 +51,14 @@ SPEC.md is silent on these. Each has the answer that the service gives today.
 - Several changes may be open. One that names a tag which has since been retired has to be revised.
 - Any librarian may revise any open change. Its author stays whoever submitted it.
 - A committed change keeps its steps, who committed it, when, and its totals.
-- Staff see a search's name and query in a trial, but not whose it is.
+- Staff see a search's name and query in a trial. An owner also sees its `reader`, which is null for
+  a librarian, even on their own search.
+- Joining is open until an owner closes it, also on data from before it could be closed. Opening or
+  closing it voids no review.
+- While joining is closed, a join with a bad name or password still gets 400, and one with a name
+  that's taken 409. Members still log in and work, and `OWNER_NAME` still makes its account.
+- The `/members` routes give each member's number of `searches`. The reply to a login is the same
+  for every role, and doesn't.
 - An owner can't change their own role or delete their own account. A member's searches are deleted
   with their account.
 - A tag's name is 1 to 40 of a-z, 0-9, `-` and `_`, and not a keyword of queries. An article's id is
