@@ -444,6 +444,25 @@ test "a review is void once a search would be rewritten in another way" {
   })
 }
 
+// Saves a search that needs one retired tag and leaves out another. Returns it, and the change.
+fn retire_two_tags(owner: TestClient) -> (Text, Text) {
+  add_tags(owner, "billing old legacy beta draft")
+  for id in ["a", "b"] { _ = put_article(owner, id, "Paying", "billing old") }
+  search = save_search(owner, "billing and old and not legacy")
+  (search, submit(owner, "old legacy beta draft".words().map(tag => retire(tag))))
+}
+
+test "a search that needs one retired tag and leaves out another keeps its articles" {
+  with_server(() => {
+    olive = log_in_as_owner()
+    (search, change) = retire_two_tags(olive)
+    expect column(olive.get("{change}/trial/rewritten"), "after") == "billing"
+    expect olive.get("{change}/trial/affected").json_at("items") == "[]"
+    expect commit(olive, change, review(olive, change)).status() == 200
+    expect results(olive, search) == "a b"
+  })
+}
+
 // `simulate` runs this many times, with the server's tasks in a different order each time.
 test "edits that race a commit are either reviewed or refused" {
   with_server(() => {
