@@ -674,18 +674,13 @@ fn expect_rewritten(
   expect stored.text_at("name") == search.name
   expect not query.split_in(ascii_set("() ")).any(word => center.retired.has(word))
 
-  (strict, loose) =
-    (model.rewritten(steps, search.rule, false), model.rewritten(steps, search.rule, true))
-  (if_strict, if_loose) = (center.results(strict), center.results(loose))
-  is_better = model.distance(if_loose, before) < model.distance(if_strict, before)
-    and model.without(before, if_strict).any(id => if_loose.has(id))
+  // A reading is passed over if it simplifies to `true`. The model doesn't simplify, so for one
+  // that matches everything, it only knows that the search mustn't end up as that word.
+  best = center.meaning_of(search.rule, steps, before, _ => false)
+  fallback = center.meaning_of(search.rule, steps, before, each => center.matches_everything(each))
+  if best != fallback { expect query != "true" }
 
-  // The loose reading is passed over if it simplifies to `true`. The model doesn't simplify, so for
-  // one that matches everything, it only knows that the search mustn't end up as that word.
-  is_passed_over = is_better and center.matches_everything(loose) and found != if_loose
-  if is_better { expect query != "true" }
-
-  rule = if is_better and not is_passed_over { loose } else { strict }
+  rule = if found == center.results(best) { best } else { fallback }
   expect found == center.results(rule)
   rule
 }

@@ -138,17 +138,26 @@ pub fn retag(steps: [Step], paper: Paper, choice: Choice) -> Retagging {
   Retagging { tags: tags.keys().sorted(), placings }
 }
 
-// If it's loose, a tag that's retired outright is read as being on every article.
-pub fn rewritten(steps: [Step], rule: Rule, is_loose: Bool) -> Rule {
+// A tag that's retired outright is read as on every article if it's `loose`, and else as on none.
+fn rewritten(steps: [Step], rule: Rule, loose: [Text]) -> Rule {
   match rule {
     :tag(tag) => match steps.first_where(step => step.sources().has(tag)) {
       none => rule
-      some(:retire(_)) if is_loose => :group(:all_of, [])
+      some(:retire(_)) if loose.has(tag) => :group(:all_of, [])
       some(step) => :group(:any_of, step.targets().map<Rule>(target => :tag(target)))
     }
     :word(_) => rule
-    :negated(inner) => :negated(rewritten(steps, inner, is_loose))
-    :group(join, parts) => :group(join, parts.map(part => rewritten(steps, part, is_loose)))
+    :negated(inner) => :negated(rewritten(steps, inner, loose))
+    :group(join, parts) => :group(join, parts.map(part => rewritten(steps, part, loose)))
+  }
+}
+
+fn has_tag(rule: Rule, wanted: Str) -> Bool {
+  match rule {
+    :tag(tag) => tag == wanted
+    :word(_) => false
+    :negated(inner) => has_tag(inner, wanted)
+    :group(_, parts) => parts.any(part => has_tag(part, wanted))
   }
 }
 
@@ -212,12 +221,47 @@ pub fn Center.results(self, rule: Rule) -> List<Text> {
 
 // Whether it would match an article with any of the active tags, or none.
 pub fn Center.matches_everything(self, rule: Rule) -> Bool {
-  List.filled_by(1 << @active.size, bits => bits).all(bits => {
-    tags = @active.filter(tag => ((bits >> (@active.find(tag) else 0)) & 1) == 1)
-    is_match(rule, Paper { words: [], tags })
+  subsets(@active).all(tags => is_match(rule, Paper { words: [], tags }))
+}
+
+data Attempt { loose: List<Text>, rule: Rule, found: List<Text>, distance: Int }
+
+// What a search means once the steps have led to this center. `before` is what it used to find. The
+// model doesn't simplify, so it has to be told which rules would be left as just `true`.
+pub fn Center.meaning_of(
+  self,
+  search: Rule,
+  steps: [Step],
+  before: [Text],
+  is_just_true: fn(Rule) -> Bool,
+) -> Rule {
+  dropped = retired_by(steps).filter(tag => steps.has(:retire(tag)) and has_tag(search, tag))
+  attempts = subsets(dropped).map(loose => {
+    rule = rewritten(steps, search, loose)
+    found = @results(rule)
+    Attempt { loose, rule, found, distance: distance(found, before) }
+  })
+
+  (on_none, on_all) = (attempts[0], attempts[attempts.size - 1])
+  counting = attempts.filter(attempt => {
+    without(before, on_none.found).any(id => attempt.found.has(id))
+      and not is_just_true(attempt.rule)
+  })
+
+  alike = if counting.has(on_all) and on_all.distance < on_none.distance { on_all } else { on_none }
+  if dropped.size >= 4 { return alike.rule }
+
+  better = counting.filter(attempt => attempt.distance < alike.distance)
+  (better.min_by(each => (each.distance, each.loose.size, each.loose)) else alike).rule
+}
+
+// From the empty one to the whole.
+fn subsets(tags: [Text]) -> List<List<Text>> {
+  List.filled_by(1 << tags.size, bits => {
+    tags.filter(tag => ((bits >> (tags.find(tag) else 0)) & 1) == 1)
   })
 }
 
 pub fn without(ids: [Text], others: [Text]) -> List<Text> { ids.filter(id => not others.has(id)) }
 
-pub fn distance(a: [Text], b: [Text]) -> Int { without(a, b).size + without(b, a).size }
+fn distance(a: [Text], b: [Text]) -> Int { without(a, b).size + without(b, a).size }

@@ -1,4 +1,8 @@
-import ./samples { plan_of, split, tag_set }
+import ./model { Center, Choice, Paper, Rule, Step }
+import ./plan { Fate }
+import ./query { Join }
+import ./samples { Letter, every_tag_set, plan_of, split, tag_set }
+import ./simplify { simplify }
 import ./syntax
 
 // Tries one search on articles that have these tags, and are named by their positions.
@@ -66,4 +70,46 @@ test "a search isn't loosened until it matches everything" {
 
 test "a trial with no articles still rewrites the searches" {
   expect outcome(plan_of([("a", :merged("b"))]), "not a", []) == "not b"
+}
+
+data Clause { letters: [Letter; 2], are_negated: [Bool; 2] }
+
+fn Clause.rule(self, join: Join) -> Rule {
+  :group(join, List.filled_by<Rule>(2, i => {
+    tag: Rule = :tag(@letters[i].name)
+    if @are_negated[i] { :negated(tag) } else { tag }
+  }))
+}
+
+// There are few articles, so that readings often tie.
+test "whichever tags are retired, a search means what the model says" (
+  clauses: [Clause; 4],
+  join: Join,
+  tagged: [[Bool; 5]; 5],
+) {
+  retired = each(every_tag_set()).keys()
+  inner: Join = if join is :all_of { :any_of } else { :all_of }
+  search: Rule = :group(join, clauses.map(clause => clause.rule(inner)))
+  papers = tagged.map(has => Paper {
+    words: [],
+    tags: Letter.all.filter(letter => has[Int(letter)]).map<Text>(letter => letter.name),
+  })
+
+  center = Center { active: ["a", "b", "c", "d", "e"], retired: [], papers }
+  steps = retired.map<Step>(tag => :retire(tag))
+  next = center.after(steps, papers.map(_ => Choice { halves: :both, overrules: false }))
+  expected = next.meaning_of(search, steps, center.results(search), rule => {
+    syntax.write(simplify(syntax.parse(model.spelled(rule)))) == "true"
+  })
+
+  plan = plan_of(retired.map<(Text, Fate)>(tag => (tag, :dropped)))
+  trial = tried(
+    plan,
+    model.spelled(search),
+    papers.map(paper => paper.tags.join(" ")).map(tags => tags[..]),
+  )
+  for tags in every_tag_set() {
+    expect trial.searches[0].query.matches(tags)
+      == model.is_match(expected, Paper { words: [], tags: tags.keys() })
+  }
 }
