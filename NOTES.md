@@ -3,13 +3,6 @@
 ## Open questions
 SPEC.md is silent on these. Each has the answer that the service gives today.
 
-- **What does a search become when one of its tags is retired with no successor?** The tag is read
-  as being on no article, so `legacy or billing` becomes `billing`. That would leave
-  `legacy and billing` empty, so the tag is read as being on every article instead if that
-  keeps an article that would be lost, and the search then gains and loses fewer articles, and
-  doesn't become just `true`. It may still become a longer query that matches everything. All of a
-  search's retired tags are read the same way, so `billing and old and not legacy` becomes `false`
-  if both are retired. Reading each by itself could leave `billing`.
 - **Should a reader learn that their search changed?** They aren't told, and a committed change keeps
   only its totals. The lists of gains and losses could be kept, and shown to each search's reader.
 
@@ -24,6 +17,8 @@ SPEC.md is silent on these. Each has the answer that the service gives today.
 7. Nobody but an owner is told whose someone else's search is.
 8. Once an owner has closed joining, nobody joins until an owner opens it, even by a request that
    was already under way.
+9. No search gains and loses more articles in total than it would if its retired tags could only be
+   read alike, and a commit gives it the meaning that it had in the reviewed trial.
 
 ## Other rules
 The owner has settled these five:
@@ -40,6 +35,14 @@ The rest:
 - A merge or a split may lead to a new name or to an active tag. A split may keep the old name for
   one half. New names join the vocabulary at the commit, even if no article takes them.
 - A search is rewritten and simplified only if it names a tag that's merged, split or retired.
+- A tag that's retired with no successor is read as being on no article, so `legacy or billing`
+  becomes `billing`. A reading that puts any such tag on every article counts only if it keeps an
+  article that would otherwise be lost, and doesn't leave just `true`. It may leave a longer query
+  that matches everything.
+- If a search names two or three such tags, each may be read by itself. Four or more are read alike.
+- A search takes the reading that gains and loses the fewest articles in total. A tie goes to the one
+  that puts no tag on every article, then to the one that puts all of them there, then to the one
+  that puts the fewest, and then to the one whose sorted list of those tags comes first.
 - Until an article is placed, the trial shows it with neither half.
 - A placement overrules the conditions. It lasts until its article or change is deleted, or a
   revision renames or swaps the split's halves.

@@ -7,6 +7,7 @@ import sha256 { sha256, sha256_of }
 import ./plan { successors }
 import ./query { Query, holds, same_terms }
 import ./report { ArticleReport }
+import ./rewrite { strict }
 import ./trial { ArticleTrial, SearchTrial, Trial, is_exact, is_read_as }
 
 pub fn fingerprint(trial: Trial) -> Text { codec.hex(sha256(hashed(trial))) }
@@ -45,7 +46,7 @@ spec fn is_repeated(reviewed: Trial, later: Trial) -> Bool {
     }
     // What any other search means afterward is settled by the plan, or else by the review.
     and every search in reviewed.searches {
-      is_read_as(search, reviewed.plan, :strict)
+      is_read_as(search, reviewed.plan, strict)
         or any twin in later.searches { is_same_search(search, twin) }
     }
 }
@@ -78,7 +79,7 @@ data TagOutcome { name: Text, successors: List<Text> }
 data SearchOutcome { id: Text, name: Text, before: Query, after: Query }
 
 // A search is read loosely because of articles that the outcome may not have, so it's listed too.
-fn is_in_outcome(search: SearchTrial) -> Bool { search.is_affected() or search.reading is :loose }
+fn is_in_outcome(search: SearchTrial) -> Bool { search.is_affected() or search.reading != strict }
 
 // The affected and loosened searches, and the articles that are retagged, gained or lost. These
 // settle what each search gains and loses, which could take 100 million ids to list.

@@ -35,6 +35,14 @@ test "a review covers an affected search's text" {
   expect merged([("1", "b")], ["a"]) != merged([("1", "b")], ["a or a"])
 }
 
+test "a review covers a search whose retired tags are read apart, though it isn't affected" {
+  plan = plan_of([("a", :merged("b")), ("old", :dropped), ("legacy", :dropped)])
+  query = "x and (not a or old) and not legacy"
+
+  // The article isn't retagged, gained or lost, but to keep it `x and not b` becomes `x`.
+  expect review_of(plan, [], [query]) != review_of(plan, [("1", "x b")], [query])
+}
+
 test "a review covers a tag that no article or search uses" {
   plans = [
     plan_of([("a", :dropped)]),

@@ -463,6 +463,20 @@ test "a search that needs one retired tag and leaves out another keeps its artic
   })
 }
 
+test "a review is void once a search's retired tags would no longer be read apart" {
+  with_server(() => {
+    olive = log_in_as_owner()
+    (_, change) = retire_two_tags(olive)
+    reviewed = review(olive, change)
+    for id in ["c", "d", "e"] { _ = put_article(olive, id, "Paying", "billing") }
+
+    reply = commit(olive, change, reviewed)
+    expect reply.status() == 409 and reply.text_at("error") == "stale_review"
+    affected = olive.get("{change}/trial/affected")
+    expect column(affected, "after") == "false" and affected.json_at("items.0.lost") == `["a","b"]`
+  })
+}
+
 // `simulate` runs this many times, with the server's tasks in a different order each time.
 test "edits that race a commit are either reviewed or refused" {
   with_server(() => {

@@ -3,8 +3,24 @@ import ./plan { Placements, Plan, gives, is_target, needs_placing, successors }
 import ./query { Query, holds, mentions }
 import ./simplify { simplify }
 
-// How to read a tag that's retired with no successor: as being on no article, or on every one.
-pub type Reading = strict | loose
+// A tag that's retired with no successor is read as being on every article if it's listed here, and
+// as being on none if it isn't. A reading that lists any tag is a loose one.
+pub type Reading = List<Text>
+
+pub const strict: Reading = []
+
+// The loose readings that are tried for a search, in the order that settles a tie. Each further tag
+// would double them, so four or more are all read alike.
+pub fn loose_readings(plan: Plan, query: Query) -> List<Reading> {
+  named = query.terms().filter(tag => plan.fates.get(tag) is some(:dropped))
+  dropped = Set.of(named).keys().sorted()
+  match dropped {
+    [] => []
+    [a, b] => [[a, b], [a], [b]]
+    [a, b, c] => [[a, b, c], [a], [b], [c], [a, b], [a, c], [b, c]]
+    else => [dropped]
+  }
+}
 
 // A search that names none of the plan's tags is left exactly as its reader wrote it.
 pub fn rewrite(plan: Plan, query: Query, reading: Reading) -> Query {
@@ -20,7 +36,7 @@ pub fn rewrite(plan: Plan, query: Query, reading: Reading) -> Query {
     holds(result, tags) == holds_as_read(plan, query, reading, tags)
   }
 
-  claim if reading is :strict {
+  claim if reading == strict {
     every before: Set<Text> {
       every after: Set<Text> {
         if stands_in(plan, query, before, after) { holds(result, after) == holds(query, before) }
@@ -43,7 +59,7 @@ pub spec fn holds_as_read(plan: Plan, query: Query, reading: Reading, tags: Set<
       none => tags.has(tag)
       some(:merged(into)) => tags.has(into)
       some(:split(first, second)) => tags.has(first.tag) or tags.has(second.tag)
-      some(:dropped) => reading is :loose
+      some(:dropped) => reading.has(tag)
     }
     :negated(inner) => not holds_as_read(plan, inner, reading, tags)
     :group(:all_of, parts) => every part in parts { holds_as_read(plan, part, reading, tags) }
@@ -73,7 +89,7 @@ fn substitute(plan: Plan, query: Query, reading: Reading) -> Query {
     holds(result, tags) == holds_as_read(plan, query, reading, tags)
   }
 
-  claim if reading is :strict {
+  claim if reading == strict {
     every before: Set<Text> {
       every after: Set<Text> {
         if stands_in(plan, query, before, after) { holds(result, after) == holds(query, before) }
@@ -86,7 +102,7 @@ fn substitute(plan: Plan, query: Query, reading: Reading) -> Query {
       none => query
       some(:merged(into)) => :term(into)
       some(:split(first, second)) => :group(:any_of, [:term(first.tag), :term(second.tag)])
-      some(:dropped) => :group(if reading is :strict { :any_of } else { :all_of }, [])
+      some(:dropped) => :group(if reading.has(tag) { :all_of } else { :any_of }, [])
     }
     :negated(inner) => :negated(substitute(plan, inner, reading))
     :group(join, parts) => :group(join, parts.map(part => substitute(plan, part, reading)))
@@ -132,7 +148,7 @@ pub proof fn keeps_its_meaning(
   }
 
   claim if plan.retag(tags, terms, placed) returns retagged and retagged.unplaced.is_empty() {
-    holds(rewrite(plan, query, :strict), retagged.tags) == holds(query, tags)
+    holds(rewrite(plan, query, strict), retagged.tags) == holds(query, tags)
   }
 
   if plan.retag(tags, terms, placed) returns retagged and retagged.unplaced.is_empty() {
@@ -154,7 +170,7 @@ pub spec fn has_no_not(query: Query) -> Bool {
   }
 }
 
-// Merges and splits never take a placed article away from a search that has no `not`, in either
+// Merges and splits never take a placed article away from a search that has no `not`, in any
 // reading.
 pub proof fn loses_nothing(
   plan: Plan,

@@ -1,12 +1,13 @@
 import ./samples { plan_of, split }
 import ./syntax
 
-fn rewritten(text: Str, reading: Reading = :strict) -> Text {
+fn rewritten(text: Str, reading: Reading = strict) -> Text {
   plan = plan_of([
     ("a", :merged("c")),
     ("b", :merged("c")),
     ("t", split("l", "x", "r", "y")),
     ("old", :dropped),
+    ("legacy", :dropped),
   ])
   syntax.write(rewrite(plan, syntax.parse(text), reading))
 }
@@ -25,12 +26,17 @@ test "a split tag becomes either half" {
 
 test "a retired tag is on no article, or read loosely, on every one" {
   expect rewritten("x or old") == "x" and rewritten("x and not old") == "x"
-  expect rewritten("x and old") == "false" and rewritten("x and old", :loose) == "x"
+  expect rewritten("x and old") == "false" and rewritten("x and old", ["old"]) == "x"
 }
 
-test "the loose reading treats merged and split tags as the strict one does" {
-  expect rewritten("old and a and not t", :loose) == "c and not (l or r)"
-  expect rewritten("a or not old", :loose) == "c"
+test "each retired tag is read by itself" {
+  expect rewritten("x and old and not legacy", ["old"]) == "x"
+  expect rewritten("x and old and not legacy", ["legacy", "old"]) == "false"
+}
+
+test "a loose reading treats merged and split tags as the strict one does" {
+  expect rewritten("old and a and not t", ["old"]) == "c and not (l or r)"
+  expect rewritten("a or not old", ["old"]) == "c"
 }
 
 test "a search that the plan doesn't name isn't even simplified" {

@@ -4,7 +4,7 @@ import ./article { Article }
 import ./index { Index }
 import ./plan { Placements, Plan, gives, is_target, needs_placing }
 import ./query { Query, holds, mentions }
-import ./rewrite { Reading, holds_as_read, rewrite }
+import ./rewrite { Reading, holds_as_read, loose_readings, rewrite, strict }
 import ./search { Search }
 
 pub data ArticleTrial { id: Text, before: Article, tags: Set<Text>, unplaced: List<Text> }
@@ -120,19 +120,18 @@ pub fn run(take plan: Plan, candidates: [Candidate], saved: [(Text, Search)]) ->
   // A search is rewritten in another way only to keep an article that the strict one would lose. So
   // that never empties a search, or takes an article from one that needn't have lost any.
   claim every search in result.searches {
-    strict = rewrite(old plan, search.before.query, :strict)
-    search.query == strict or any article in result.articles {
+    if_strict = rewrite(old plan, search.before.query, strict)
+    search.query == if_strict or any article in result.articles {
       holds(search.before.query, article.before.tags)
         and holds(search.query, article.tags)
-        and not holds(strict, article.tags)
+        and not holds(if_strict, article.tags)
     }
   }
 
-  // That other way is the loose one, and never leaves just `true`.
+  // That other way is a loose one, and never leaves just `true`.
   claim every search in result.searches {
-    search.query == rewrite(old plan, search.before.query, :strict)
-      or (search.query == rewrite(old plan, search.before.query, :loose)
-        and search.query is not :group(:all_of, []))
+    search.query == rewrite(old plan, search.before.query, search.reading)
+      and (search.reading == strict or search.query is not :group(:all_of, []))
   }
 
   articles = candidates.map(candidate => try_article(plan, candidate))
@@ -153,20 +152,48 @@ fn try_article(plan: Plan, candidate: Candidate) -> ArticleTrial {
 
 data Indexes { before: Index, after: Index }
 
-// Reads retired tags strictly, unless reading them loosely keeps an article that would be lost, and
-// leaves the search closer to its results.
+spec fn is_found_in(index: Index, query: Query, at: Int) -> Bool {
+  0 <= at < index.rows.size and holds(query, index.rows[at])
+}
+
+// Reads retired tags strictly, unless a loose reading keeps an article that would be lost, and
+// leaves the search closer to its results. Of those, it takes the first that comes closest.
 fn try_search(plan: Plan, indexes: Indexes, id: Str, search: Search) -> SearchTrial {
+  claim result.id == id and result.before == search
+  claim result.query == rewrite(plan, search.query, result.reading)
+  claim is_read_as(result, plan, result.reading)
+  claim names_no_retired_tag(result.query, plan) and names_no_other_tag(result, plan)
+  claim every at: Int {
+    was_found = is_found_in(indexes.before, search.query, at)
+    is_found = is_found_in(indexes.after, result.query, at)
+    result.gained.has(at) == (is_found and not was_found)
+      and result.lost.has(at) == (was_found and not is_found)
+  }
+
+  claim if result.reading != strict {
+    result.query is not :group(:all_of, []) and any at: Int {
+      is_found_in(indexes.before, search.query, at)
+        and is_found_in(indexes.after, result.query, at)
+        and not is_found_in(indexes.after, rewrite(plan, search.query, strict), at)
+    }
+  }
+
   found = indexes.before.select(search.query)
-  strict = compare(id, search, found, :strict, rewrite(plan, search.query, :strict), indexes.after)
-  if strict.lost.is_empty() { return strict }
+  var best = compare(id, search, found, strict, rewrite(plan, search.query, strict), indexes.after)
+  if best.lost.is_empty() { return best }
 
-  // A search that matched everything from now on wouldn't be the one that its reader saved.
-  loosened = rewrite(plan, search.query, :loose)
-  if loosened == strict.query or loosened is :group(:all_of, []) { return strict }
+  lost_if_strict = copy best.lost
+  for reading in loose_readings(plan, search.query) {
+    // A search that matched everything from now on wouldn't be the one that its reader saved.
+    loosened = rewrite(plan, search.query, reading)
+    if loosened == best.query or loosened is :group(:all_of, []) { continue }
 
-  loose = compare(id, search, found, :loose, loosened, indexes.after)
-  keeps_an_article = not loose.lost.has_all(strict.lost)
-  if keeps_an_article and loose.distance() < strict.distance() { loose } else { strict }
+    loose = compare(id, search, found, reading, loosened, indexes.after)
+    keeps_an_article = not loose.lost.has_all(lost_if_strict)
+    if keeps_an_article and loose.distance() < best.distance() { best = loose }
+  }
+
+  best
 }
 
 fn compare(

@@ -68,6 +68,51 @@ test "a search isn't loosened until it matches everything" {
   expect outcome(plan_of([("old", :dropped)]), "old or x", ["old", "old", "x"]) == "x -0 -1"
 }
 
+fn after_retiring(query: Str, articles: [Str]) -> Text {
+  fates = "old legacy beta draft".words().map<(Text, Fate)>(tag => (tag, :dropped))
+  outcome(plan_of(fates), query, articles)
+}
+
+test "up to three retired tags are read apart, however often they're named, and four alike" {
+  query = "billing and old and beta and not legacy"
+  expect after_retiring(query, ["billing old beta"]) == "billing"
+  expect after_retiring("{query} and old", ["billing old beta"]) == "billing"
+  expect after_retiring("{query} and not draft", ["billing old beta"]) == "false -0"
+  expect after_retiring("x and (old or legacy or beta or draft)", ["x old"]) == "x"
+}
+
+test "merged and split tags don't count toward those three" {
+  plan = plan_of([
+    ("old", :dropped),
+    ("legacy", :dropped),
+    ("a", :merged("b")),
+    ("t", split("l", "true", "r", "false")),
+  ])
+  expect outcome(plan, "a and t and old and not legacy", ["a t old"]) == "b and (l or r)"
+}
+
+test "reading tags apart has to keep an article, and not leave just `true`" {
+  expect after_retiring("(billing and old) or legacy", ["billing old", "billing old", "legacy"])
+    == "billing -2"
+
+  // `false` would be closer, but only by losing another article.
+  expect after_retiring("(x or legacy) and not old", ["x", "legacy", "x old", "x old", "", ""])
+    == "x +2 +3 -1"
+}
+
+test "a tie goes to reading tags alike, then to the fewest tags, then to the first by name" {
+  expect after_retiring("x and old and not legacy", ["x old", "x"]) == "false -0"
+  expect after_retiring("(billing and old) or (faq and legacy)", ["billing faq old legacy"])
+    == "billing or faq"
+  expect after_retiring("(x and old and not beta) or (y and beta and legacy and not old)", [
+    "x y old",
+  ]) == "x"
+  expect after_retiring("((x and old) or (y and legacy)) and not beta", ["x y old"]) == "y"
+  expect after_retiring("old and ((x and legacy and not beta) or (y and beta and not legacy))", [
+    "x y old legacy",
+  ]) == "y"
+}
+
 test "a trial with no articles still rewrites the searches" {
   expect outcome(plan_of([("a", :merged("b"))]), "not a", []) == "not b"
 }

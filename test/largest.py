@@ -59,13 +59,17 @@ def names(kind, count):
 
 
 SPLIT, MERGED, RETIRED = names("split", 80), names("merged", 200), names("retired", 200)
-USED = SPLIT + MERGED[:4] + RETIRED[:4]
+KEPT = SPLIT + MERGED[:4]
+USED = KEPT + RETIRED[:4]
 
 
 def longest_query():
-    """64 words, of which 32 are tags."""
-    tags = rng.sample(USED, 31) + RETIRED[:1]
-    return "not " + " or ".join(f"({a} and {b})" for a, b in zip(tags[::2], tags[1::2]))
+    """64 words, of which 32 are tags. Three are retired, each in a pair of its own, so that no
+    reading leaves just `true` and all eight are run."""
+    tags = rng.sample(KEPT, 29)
+    tags[-1] = "not " + tags[-1]
+    tags = RETIRED[:3] + tags
+    return " or ".join(f"({a} and {b})" for a, b in zip(tags[:16], tags[16:]))
 
 
 def fill(owner):
