@@ -12,6 +12,12 @@ pub const strict: Reading = []
 // The loose readings that are tried for a search, in the order that settles a tie. Each further tag
 // would double them, so four or more are all read alike.
 pub fn loose_readings(plan: Plan, query: Query) -> List<Reading> {
+  // Reading them all alike always comes first.
+  claim every tag: Text {
+    (result.first() is some(alike) and alike.has(tag))
+      == (mentions(query, tag) and plan.fates.get(tag) is some(:dropped))
+  }
+
   named = query.terms().filter(tag => plan.fates.get(tag) is some(:dropped))
   dropped = Set.of(named).keys().sorted()
   match dropped {

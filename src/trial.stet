@@ -156,6 +156,11 @@ spec fn is_found_in(index: Index, query: Query, at: Int) -> Bool {
   0 <= at < index.rows.size and holds(query, index.rows[at])
 }
 
+spec fn may_replace(if_loose: SearchTrial, if_strict: SearchTrial) -> Bool {
+  if_loose.query is not :group(:all_of, [])
+    and any at: Int { if_strict.lost.has(at) and not if_loose.lost.has(at) }
+}
+
 // Reads retired tags strictly, unless a loose reading keeps an article that would be lost, and
 // leaves the search closer to its results. Of those, it takes the first that comes closest.
 fn try_search(plan: Plan, indexes: Indexes, id: Str, search: Search) -> SearchTrial {
@@ -178,15 +183,33 @@ fn try_search(plan: Plan, indexes: Indexes, id: Str, search: Search) -> SearchTr
     }
   }
 
+  // No reading that's tried, and that may be taken, leaves the search closer to its results.
+  spec results = indexes.before.select(search.query)
+  spec if_strict =
+    compare(id, search, results, strict, rewrite(plan, search.query, strict), indexes.after)
+  claim result.distance() <= if_strict.distance()
+  claim every reading in loose_readings(plan, search.query) {
+    if_loose =
+      compare(id, search, results, reading, rewrite(plan, search.query, reading), indexes.after)
+    if may_replace(if_loose, if_strict) { result.distance() <= if_loose.distance() }
+  }
+
   found = indexes.before.select(search.query)
   var best = compare(id, search, found, strict, rewrite(plan, search.query, strict), indexes.after)
   if best.lost.is_empty() { return best }
 
   lost_if_strict = copy best.lost
-  for reading in loose_readings(plan, search.query) {
+  readings = loose_readings(plan, search.query)
+  for done, reading in readings {
+    invariant every i in 0..done {
+      tried = rewrite(plan, search.query, readings[i])
+      if_loose = compare(id, search, found, readings[i], tried, indexes.after)
+      if may_replace(if_loose, if_strict) { best.distance() <= if_loose.distance() }
+    }
+
     // A search that matched everything from now on wouldn't be the one that its reader saved.
     loosened = rewrite(plan, search.query, reading)
-    if loosened == best.query or loosened is :group(:all_of, []) { continue }
+    if loosened is :group(:all_of, []) { continue }
 
     loose = compare(id, search, found, reading, loosened, indexes.after)
     keeps_an_article = not loose.lost.has_all(lost_if_strict)
