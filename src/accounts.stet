@@ -1,4 +1,4 @@
-// Signing up, logging in, leaving, and the roles that an owner gives out.
+// Signing up, logging in and leaving, and an owner's say in who's a member and in what role.
 import error
 import json { Json }
 import server/account
@@ -11,6 +11,8 @@ import ./state { database, State }
 
 pub fn add_routes(edit router: http.Router<Text>) {
   router.write("POST /logout", log_out)
+  router.read("GET /joining", show_joining)
+  router.write("PUT /joining", set_joining)
   router.read("GET /members", list_members)
   router.write("PUT /members/:id/role", set_role)
   router.write("DELETE /members/:id", remove)
@@ -27,7 +29,16 @@ pub fn add_routes(edit router: http.Router<Text>) {
 
 // server/members limits the rate of these two itself.
 fn join(_: Anyone<NoLimit>, request: Request) -> Response {
-  members.sign_up_by_name(request, database)
+  login = members.login_in(request, "name")
+  members.sign_up_and_log_in(request, login, database, (draft, member) => {
+    // This runs in the change that makes the account, since joining may be closed while the
+    // password is being hashed.
+    if not draft.state.is_joining_open {
+      fail error.new(403, "an owner has closed joining", code: "joining_closed")
+    }
+
+    member.to_member().to_response()
+  })
 }
 
 fn log_in(_: Anyone<NoLimit>, request: Request) -> Response {
@@ -47,6 +58,17 @@ fn leave(caller: SignedIn<Text>, request: Request) -> Response {
 
   password = account.password_if_sent(request)
   members.delete_account(request, caller, password, database, password_grace: 600s)
+}
+
+data Joining is Json { open: Bool }
+
+fn show_joining(_: Owner) -> Joining { Joining { open: database.state().is_joining_open } }
+
+fn set_joining(owner: Owner, request: Request, joining: Joining) -> Response {
+  database.write(request, owner.caller, (state, _) => {
+    state.is_joining_open = joining.open
+    http.json_of(200, joining)
+  })
 }
 
 data MemberView is Json { id: Text, name: Text, role: Role }

@@ -4,8 +4,14 @@ import server/scenarios { Reply, TestClient, anonymous, as_user }
 
 pub const owner_settings: List<Text> = ["OWNER_NAME=olive", "OWNER_PASSWORD=olive password"]
 
-pub fn sign_up(name: Str) -> TestClient {
-  as_user(name).with_login(anonymous().post("/join", "name={name}&password={name}+password", :form))
+pub fn ask_to_join(name: Str) -> Reply {
+  anonymous().post("/join", "name={name}&password={name}+password", :form)
+}
+
+pub fn sign_up(name: Str) -> TestClient { as_user(name).with_login(ask_to_join(name)) }
+
+pub fn set_joining(owner: TestClient, open: Bool) -> Reply {
+  owner.put("/joining", json.object().put("open", open).finish())
 }
 
 pub fn log_in(name: Str) -> TestClient {

@@ -34,6 +34,7 @@ pub type State {
   // By change and article.
   pub placements: store.Table<(Text, Text), Placements, store.InMemory, PlacementIndexes> =
     store.Table(),
+  pub is_joining_open: Bool = true,
 }
 
 pub State is store.Tables
@@ -121,7 +122,8 @@ pub State is saved_state.Stored {
   // This runs after every change, whichever route made it. If a rule is broken, nothing is saved.
   fn rules(before: State, after: State, edit tx: Tx) {
     // A new table won't compile until it's listed here.
-    State { tags: _, articles: _, searches: _, changes: _, placements: _ } = after
+    State { tags: _, articles: _, searches: _, changes: _, placements: _, is_joining_open: _ } =
+      after
 
     guard_roles(before, after, edit tx)
     guard_retirement(before, after, edit tx)
@@ -221,6 +223,10 @@ fn guard_roles(before: State, after: State, edit tx: Tx) {
     and placements.all_changes(before.placements, (_, _, _) => is_staff)
   tx.guard_rule("readers change nothing but searches", by_staff)
   tx.guard_rule("only an owner commits", not is_commit(before, after) or tx.role >= owner_rank)
+  tx.guard_rule(
+    "only an owner opens or closes joining",
+    after.is_joining_open == before.is_joining_open or tx.role >= owner_rank,
+  )
 }
 
 fn guard_retirement(before: State, after: State, edit tx: Tx) {

@@ -32,6 +32,11 @@ test "only staff change tags" {
   expect not is_allowed(0, state => state.tags.put("new", :active))
 }
 
+test "only an owner closes joining" {
+  rank = each(0, librarian_rank, owner_rank)
+  expect is_allowed(rank, state => { state.is_joining_open = false }) == (rank == owner_rank)
+}
+
 test "the vocabulary has a limit" {
   expect is_allowed(owner_rank, state => for i in 2..10_000 { state.tags.put("{i}", :active) })
   expect not is_allowed(owner_rank, state => for i in 1..10_000 { state.tags.put("{i}", :active) })
