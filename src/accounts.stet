@@ -71,21 +71,23 @@ fn set_joining(owner: Owner, request: Request, joining: Joining) -> Response {
   })
 }
 
-data MemberView is Json { id: Text, name: Text, role: Role }
+// `searches` is how many they have saved.
+data MemberView is Json { id: Text, name: Text, role: Role, searches: Int }
 
-fn view(member: members.Member) -> MemberView {
-  MemberView { id: member.id, name: member.name, role: access.role_of(member.role) }
+fn view(state: State, member: members.Member) -> MemberView {
+  searches = state.count_searches(member.id)
+  MemberView { id: member.id, name: member.name, role: access.role_of(member.role), searches }
 }
 
 fn list_members(_: Owner, wanted: Wanted) -> Page<MemberView> {
-  page = database.members().list(wanted.from, wanted.limit)
-  Page { items: page.items.map(view), next: page.next }
+  (page, state) = (database.members().list(wanted.from, wanted.limit), database.state())
+  Page { items: page.items.map(member => view(state, member)), next: page.next }
 }
 
 data NewRole is Json { role: Role }
 
 fn set_role(owner: Owner, request: Request, id: Str, new: NewRole) -> Response {
-  database.write(request, owner.caller, (_, tx) => {
+  database.write(request, owner.caller, (state, tx) => {
     // So that the last owner can't step down by mistake.
     if id == tx.user_id {
       fail error.conflict("you can't change your own role", code: "own_role")
@@ -93,7 +95,7 @@ fn set_role(owner: Owner, request: Request, id: Str, new: NewRole) -> Response {
 
     members.set_role(edit tx, id, new.role.rank, members.allowed_by_app(), database)
     tx.withhold_stored_responses(id)
-    http.json_of(200, view(error.found(tx.members.get(id))))
+    http.json_of(200, view(state, error.found(tx.members.get(id))))
   })
 }
 

@@ -718,6 +718,17 @@ test "only an owner gives out roles, and they apply at once" {
   })
 }
 
+test "an owner is shown how many searches each member has" {
+  with_server(() => {
+    (olive, ann, bo) = (log_in_as_owner(), sign_up("ann"), sign_up("bo"))
+    searches = [ann, ann, bo].map(reader => save_search(reader, "true"))
+    expect column(olive.get("/members"), "searches") == "0 2 1"
+    expect olive.put(role_path("ann"), `{"role":"librarian"}`).int_at("searches") == 2
+    _ = ann.delete("/searches/{searches[0]}")
+    expect column(olive.get("/members"), "searches") == "0 1 1"
+  })
+}
+
 test "an owner removes a reader, whose searches go too" {
   with_server(() => {
     Example { lee, ann, change, .. } = set_up_example()

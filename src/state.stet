@@ -58,6 +58,10 @@ pub fn State.require_not_retired(self, tag: Str) {
   if @tags.get(tag) is some(:retired) { fail refusals.retired_tag(tag) }
 }
 
+pub fn State.count_searches(self, reader: Str) -> Int {
+  @searches.count_by(it => it.reader, reader)
+}
+
 pub fn State.open_change(self, id: Str) -> Change {
   change = error.found(@changes.get(id))
   if change.committed is not none {
@@ -265,7 +269,7 @@ fn guard_limits(after: State, edit tx: Tx) {
   )
   tx.guard_rule(
     "each reader's searches have a limit",
-    searches.count_by(it => it.reader, tx.user_id) <= max_searches_per_reader,
+    after.count_searches(tx.user_id) <= max_searches_per_reader,
     message: "You can save at most 100 searches.",
   )
   tx.guard_rule(
