@@ -21,17 +21,17 @@ pub fn log_in(name: Str) -> TestClient {
 
 pub fn log_in_as_owner() -> TestClient { log_in("olive") }
 
-// The path at which an owner sets this member's role.
-pub fn role_path(name: Str) -> Text {
+pub fn member_id(name: Str) -> Text {
   everyone = log_in_as_owner().get("/members")
   for i in 0..everyone.int_at("items.size") {
-    if everyone.text_at("items.{i}.name") == name {
-      return "/members/{everyone.text_at("items.{i}.id")}/role"
-    }
+    if everyone.text_at("items.{i}.name") == name { return everyone.text_at("items.{i}.id") }
   }
 
   panic("nobody has that name")
 }
+
+// The path at which an owner sets this member's role.
+pub fn role_path(name: Str) -> Text { "/members/{member_id(name)}/role" }
 
 // Here and below, tags are separated by spaces.
 pub fn add_tags(staff: TestClient, tags: Str) {

@@ -8,7 +8,7 @@ import server/two_worlds
 import ./clients {
   add_tags, commit, review, place, split, change_body, make_librarian, merge, retire, submit,
   column, results, save_search, search_body, put_article, log_in, log_in_as_owner, owner_settings,
-  role_path, sign_up, ask_to_join, set_joining,
+  role_path, sign_up, ask_to_join, set_joining, member_id,
 }
 import ./model { Action, Center, Choice, Draft, Rule, Step }
 import ./report { SearchReport }
@@ -726,6 +726,20 @@ test "an owner is shown how many searches each member has" {
     expect olive.put(role_path("ann"), `{"role":"librarian"}`).int_at("searches") == 2
     _ = ann.delete("/searches/{searches[0]}")
     expect column(olive.get("/members"), "searches") == "0 1 1"
+  })
+}
+
+test "a trial tells an owner whose each search is, and tells a librarian nothing of it" {
+  with_server(() => {
+    Example { lee, change, .. } = set_up_example()
+    _ = save_search(lee, "legacy")
+    (olive, ann_id, lee_id) = (log_in_as_owner(), member_id("ann"), member_id("lee"))
+    for (list, count) in [("affected", 3), ("rewritten", 4)] {
+      shown = olive.get("{change}/trial/{list}")
+      expect column(shown, "reader") == "{ann_id} ".repeat(count) + lee_id
+      expect lee.get("{change}/trial/{list}").body
+        == shown.body.replace(json.quote(ann_id), "null").replace(json.quote(lee_id), "null")
+    }
   })
 }
 

@@ -1,12 +1,14 @@
 // What a trial shows to those who review it.
 import json { Json }
+import ./access { Role }
 import ./query { holds }
 import ./syntax
 import ./trial { ArticleTrial, Trial }
 
-// `gained` and `lost` are articles' ids.
-pub data SearchReport is Json {
+// `gained` and `lost` are articles' ids, and `reader` is a member's.
+pub data SearchReport {
   id: Text,
+  reader: Text?,
   name: Text,
   before: Text,
   after: Text,
@@ -14,10 +16,13 @@ pub data SearchReport is Json {
   lost: List<Text>,
 }
 
-pub fn of_search(trial: Trial, position: Size) -> SearchReport {
+pub SearchReport is Json { writes_null = true }
+
+pub fn of_search(trial: Trial, position: Size, viewer: Role) -> SearchReport {
   require position < trial.searches.size
   spec tried = trial.searches[position]
   claim result.id == tried.id and result.name == tried.before.name
+  claim if viewer is :owner { result.reader == tried.before.reader } else { result.reader is none }
   claim result.before == syntax.write(tried.before.query)
     and result.after == syntax.write(tried.query)
   claim every id: Text {
@@ -39,6 +44,7 @@ pub fn of_search(trial: Trial, position: Size) -> SearchReport {
   search = trial.searches[position]
   SearchReport {
     id: search.id,
+    reader: if viewer is :owner { search.before.reader } else { none },
     name: search.before.name,
     before: syntax.write(search.before.query),
     after: syntax.write(search.query),

@@ -3,7 +3,7 @@ import error
 import json { Json }
 import server/http { Request, Response, Staff }
 import server/verbs { Verbs }
-import ./access { Owner }
+import ./access { Owner, role_of }
 import ./change_routes
 import ./fingerprint { fingerprint }
 import ./paging { Wanted }
@@ -57,21 +57,29 @@ fn commit(owner: Owner, request: Request, id: Str, approval: Approval) -> Respon
 }
 
 fn list_affected(
-  _: Staff<Text>,
+  staff: Staff<Text>,
   request: Request,
   id: Str,
   wanted: Wanted,
 ) -> TrialPage<SearchReport> {
-  database.read(request, state => page_of_searches(try_change(state, id), :affected, wanted))
+  viewer = role_of(staff.role)
+  database.read(
+    request,
+    state => page_of_searches(try_change(state, id), :affected, wanted, viewer),
+  )
 }
 
 fn list_rewritten(
-  _: Staff<Text>,
+  staff: Staff<Text>,
   request: Request,
   id: Str,
   wanted: Wanted,
 ) -> TrialPage<SearchReport> {
-  database.read(request, state => page_of_searches(try_change(state, id), :rewritten, wanted))
+  viewer = role_of(staff.role)
+  database.read(
+    request,
+    state => page_of_searches(try_change(state, id), :rewritten, wanted, viewer),
+  )
 }
 
 fn list_retagged(

@@ -1,5 +1,6 @@
 // A trial's lists, a page at a time.
 import json { Json }
+import ./access { Role }
 import ./fingerprint { fingerprint }
 import ./paging { Wanted }
 import ./report { ArticleReport, SearchReport }
@@ -37,6 +38,7 @@ pub fn page_of_searches(
   trial: Trial,
   list: SearchList,
   wanted: Wanted,
+  viewer: Role,
   max_ids: Int = ids_per_page,
 ) -> TrialPage<SearchReport> {
   require max_ids > 0
@@ -48,13 +50,13 @@ pub fn page_of_searches(
   claim if result.next is some(last) { wanted.from < last }
   claim every at, search in trial.searches {
     if list.has(search) and is_on_page(search.id, wanted.from, result.next) {
-      result.items.has(report.of_search(trial, at))
+      result.items.has(report.of_search(trial, at, viewer))
     }
   }
 
   claim every item in result.items {
     is_on_page(item.id, wanted.from, result.next) and any at, search in trial.searches {
-      list.has(search) and item == report.of_search(trial, at)
+      list.has(search) and item == report.of_search(trial, at, viewer)
     }
   }
 
@@ -66,14 +68,14 @@ pub fn page_of_searches(
     invariant ids == 0 or not items.is_empty()
     invariant every at in 0..position {
       if list.has(trial.searches[at]) and wanted.from < trial.searches[at].id {
-        items.has(report.of_search(trial, at))
+        items.has(report.of_search(trial, at, viewer))
       }
     }
 
     invariant every item in items {
       wanted.from < item.id and item.id <= items[items.size - 1].id and any at in 0..position {
         list.has(trial.searches[at])
-          and item == report.of_search(trial, at)
+          and item == report.of_search(trial, at, viewer)
           and item.id == trial.searches[at].id
       }
     }
@@ -84,7 +86,7 @@ pub fn page_of_searches(
     }
 
     ids += search.distance()
-    items.push(report.of_search(trial, position))
+    items.push(report.of_search(trial, position, viewer))
   }
 
   TrialPage { review, items, next: none }

@@ -24,7 +24,7 @@ fn trial_of(shapes: [Shape]) -> Trial {
 fn pages_of(tried: Trial, limit: PageSize, max_ids: Int) -> List<List<Text>> {
   var pages = List<List<Text>>(), from: Text = ""
   loop {
-    page = page_of_searches(tried, :affected, Wanted { from, limit }, max_ids)
+    page = page_of_searches(tried, :affected, Wanted { from, limit }, :owner, max_ids)
     pages.push(page.items.map(item => item.id))
     from = page.next else return pages
   }
