@@ -752,7 +752,7 @@ test "an owner removes a reader, whose searches go too" {
     expect olive.delete(member).status() == 204
     expect olive.delete(member).status() == 404
     expect ann.get("/searches").status() == 401
-    expect becomes_true(1m, () => lee.get("{change}/trial").int_at("totals.rewritten") == 0)
+    expect lee.get("{change}/trial").int_at("totals.rewritten") == 0
   })
 }
 
@@ -818,6 +818,32 @@ test "a join that's under way makes no account once joining has been closed" {
     (status, at_closing) = (replies[0].status(), column(replies[1], "name"))
     expect column(olive.get("/members"), "name") == at_closing
     expect status == if at_closing == "olive ann" { 200 } else { 403 }
+  })
+}
+
+test "an owner finds a nuisance, shuts them out and commits at once" {
+  with_server(() => {
+    (olive, reader) = (log_in_as_owner(), sign_up("reader1"))
+    add_tags(olive, "old billing")
+    _ = put_article(olive, "a", "Paying", "old")
+    for query in ["old", "billing"] { _ = save_search(reader, query) }
+    change = submit(olive, [retire("old")])
+    expect column(olive.get("/members"), "searches") == "0 2"
+    affected = olive.get("{change}/trial/affected")
+    expect column(affected, "reader") == member_id("reader1")
+    for open in [false, true, false] {
+      expect set_joining(olive, open).status() == 200
+      expect review(olive, change) == affected.text_at("review")
+    }
+
+    trial = simulate(only: [], () => {
+      expect olive.delete("/members/{affected.text_at("items.0.reader")}").status() == 204
+      olive.get("{change}/trial")
+    })
+
+    expect trial.int_at("totals.affected") == 0
+    expect ask_to_join("reader1").text_at("error") == "joining_closed"
+    expect commit(olive, change, trial.text_at("review")).status() == 200
   })
 }
 
