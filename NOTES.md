@@ -63,7 +63,7 @@ The rest:
 - The `/members` routes give each member's number of `searches`. The reply to a login is the same
   for every role, and doesn't.
 - An owner can't change their own role or delete their own account. A member's searches are deleted
-  with their account.
+  with their account. An owner's removal waits for that before it answers, for up to 30 s.
 - A tag's name is 1 to 40 of a-z, 0-9, `-` and `_`, and not a keyword of queries. An article's id is
   1 to 80 letters, digits, `-` and `_`.
 - An article is sent with at most 20 tags and a title of 300 bytes. A query is sent with at most 64

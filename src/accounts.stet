@@ -1,6 +1,7 @@
 // Signing up, logging in and leaving, and an owner's say in who's a member and in what role.
 import error
 import json { Json }
+import tasks
 import server/account
 import server/http { Anyone, NoLimit, Request, Response, SignedIn }
 import server/members
@@ -99,10 +100,10 @@ fn set_role(owner: Owner, request: Request, id: Str, new: NewRole) -> Response {
   })
 }
 
-// Anyone may join, so an owner needs a way to be rid of a reader who fills the service with
-// searches, or keeps voiding a review by editing them.
+// An owner needs a way to be rid of a reader who fills the service with searches, or keeps voiding
+// a review by editing them.
 fn remove(owner: Owner, request: Request, id: Str) -> Response {
-  database.write(request, owner.caller, (_, tx) => {
+  response = database.write(request, owner.caller, (_, tx) => {
     if id == tx.user_id {
       fail error.conflict("you can't remove yourself here", code: "own_account")
     }
@@ -110,4 +111,12 @@ fn remove(owner: Owner, request: Request, id: Str) -> Response {
     members.remove_account(edit tx, id, members.allowed_by_app(), database)
     http.empty(204)
   })
+
+  // The rules don't let an owner delete anyone's searches, so `on_removed` does that in a later
+  // change. Wait for it, or it could void the review that the owner fetches next.
+  while database.state().count_searches(id) > 0 {
+    if Timer.sleep(5ms) is not :woke { break }
+  }
+
+  response
 }

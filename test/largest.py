@@ -1,6 +1,6 @@
 #!/usr/bin/env python3
 """Fills the built server to its limits, commits a change that touches every article and search,
-kills the server, and checks what it kept."""
+kills the server, checks what it kept, and shuts a reader out."""
 import http.client
 import json
 import os
@@ -141,12 +141,20 @@ try:
     before = results(reader, listed["id"])
     timed(owner, "POST", f"{change}/commit", {"review": trial["review"]})
 
+    timed(owner, "PUT", "/joining", {"open": False})
     server.kill()
     server.wait()
     server = start()
     after = results(reader, listed["id"])
     assert (sorted(after - before), sorted(before - after)) == (listed["gained"], listed["lost"])
     assert timed(reader, "GET", "/tags")["retired"] == sorted(SPLIT + MERGED + RETIRED)
+
+    members = timed(owner, "GET", "/members?limit=1000")["items"]
+    assert [member["searches"] for member in members] == [0] + [SEARCHES_EACH] * READERS
+    timed(owner, "DELETE", f"/members/{listed['reader']}", status=204)
+    call(owner, "POST", "/searches", {"name": "room for one", "query": "true"}, 201)
+    call(reader, "GET", "/searches", status=401)
+    call(None, "POST", "/join", {"name": "reader0", "password": "a long password"}, 403)
 
     server.terminate()
     assert server.wait(30) == 0, "the server didn't stop cleanly"
