@@ -743,6 +743,33 @@ test "a trial tells an owner whose each search is, and tells a librarian nothing
   })
 }
 
+// The library refuses such a request by itself, but only if it has taken a few seconds.
+test "an owner who loses the role while sending a request isn't told whose a search is" {
+  (list, is_removed) = (each("affected", "rewritten"), each(false, true))
+  with_server(() => {
+    (olive, pat, role) = (log_in_as_owner(), sign_up("pat"), role_path("pat"))
+    _ = olive.put(role, `{"role":"owner"}`)
+    (_, change) = retire_two_tags(olive)
+    replies = tasks.map_index(2, i => {
+      if i == 0 {
+        return pat.with_slow_body(1s).call("GET", "{change}/trial/{list}", `{    }`)
+      }
+
+      wait(100ms)
+      _ = if is_removed {
+        olive.delete(role.trim_suffix("/role"))
+      } else {
+        olive.put(role, `{"role":"librarian"}`)
+      }
+
+      olive.post("/searches", search_body("old"))
+    })
+
+    expect replies[0].json_at("items.0.reader") == "null"
+    expect not replies[0].contains(member_id("olive"))
+  })
+}
+
 test "an owner removes a reader, whose searches go too" {
   with_server(() => {
     Example { lee, ann, change, .. } = set_up_example()
