@@ -55,7 +55,8 @@ The rest:
 - Any librarian may revise any open change. Its author stays whoever submitted it.
 - A committed change keeps its steps, who committed it, when, and its totals.
 - Staff see a search's name and query in a trial. An owner also sees its `reader`, which is null for
-  a librarian, even on their own search.
+  a librarian, even on their own search, and for someone who stopped being an owner while they sent
+  the request.
 - Joining is open until an owner closes it, also on data from before it could be closed. Opening or
   closing it voids no review.
 - While joining is closed, a join with a bad name or password still gets 400, and one with a name

@@ -3,7 +3,7 @@ import error
 import json { Json }
 import server/http { Request, Response, Staff }
 import server/verbs { Verbs }
-import ./access { Owner, role_of }
+import ./access { Owner, Role, role_of }
 import ./change_routes
 import ./fingerprint { fingerprint }
 import ./paging { Wanted }
@@ -56,13 +56,20 @@ fn commit(owner: Owner, request: Request, id: Str, approval: Approval) -> Respon
   })
 }
 
+// `staff.role` dates from the request's headers, and the caller may have been demoted or removed
+// while they sent the rest.
+fn role_now(staff: Staff<Text>) -> Role {
+  member = database.members().get(staff.id) else return :reader
+  role_of(member.role)
+}
+
 fn list_affected(
   staff: Staff<Text>,
   request: Request,
   id: Str,
   wanted: Wanted,
 ) -> TrialPage<SearchReport> {
-  viewer = role_of(staff.role)
+  viewer = role_now(staff)
   database.read(
     request,
     state => page_of_searches(try_change(state, id), :affected, wanted, viewer),
@@ -75,7 +82,7 @@ fn list_rewritten(
   id: Str,
   wanted: Wanted,
 ) -> TrialPage<SearchReport> {
-  viewer = role_of(staff.role)
+  viewer = role_now(staff)
   database.read(
     request,
     state => page_of_searches(try_change(state, id), :rewritten, wanted, viewer),
