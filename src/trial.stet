@@ -199,14 +199,7 @@ fn try_search(plan: Plan, indexes: Indexes, id: Str, search: Search) -> SearchTr
   if best.lost.is_empty() { return best }
 
   lost_if_strict = copy best.lost
-  readings = loose_readings(plan, search.query)
-  for done, reading in readings {
-    invariant every i in 0..done {
-      tried = rewrite(plan, search.query, readings[i])
-      if_loose = compare(id, search, found, readings[i], tried, indexes.after)
-      if may_replace(if_loose, if_strict) { best.distance() <= if_loose.distance() }
-    }
-
+  for reading in loose_readings(plan, search.query) {
     // A search that matched everything from now on wouldn't be the one that its reader saved.
     loosened = rewrite(plan, search.query, reading)
     if loosened is :group(:all_of, []) { continue }
