@@ -1,10 +1,10 @@
 # Notes
 
 ## Open questions
-SPEC.md is silent on these. Each has the answer that the service gives today.
+SPEC.md is silent on this, and the owner has left it open.
 
-- **Should a reader learn that their search changed?** They aren't told, and a committed change keeps
-  only its totals. The lists of gains and losses could be kept, and shown to each search's reader.
+- **Should a reader learn that their search changed?** They aren't told, and a committed change
+  keeps only its totals. The gains and losses could be kept, and shown to each search's reader.
 
 ## Rules that must always hold
 1. My saved search returns exactly the same articles after a change, or else the owner was shown it,
@@ -40,9 +40,9 @@ The rest:
   article that would otherwise be lost, and doesn't leave just `true`. It may leave a longer query
   that matches everything.
 - If a search names two or three such tags, each may be read by itself. Four or more are read alike.
-- A search takes the reading that gains and loses the fewest articles in total. A tie goes to the one
-  that puts no tag on every article, then to the one that puts all of them there, then to the one
-  that puts the fewest, and then to the one whose sorted list of those tags comes first.
+- A search takes the reading that gains and loses the fewest articles in total. A tie goes to the
+  one that puts no tag on every article, then to the one that puts all of them there, then to the
+  one that puts the fewest, and then to the one whose sorted list of those tags comes first.
 - Until an article is placed, the trial shows it with neither half.
 - A placement overrules the conditions. It lasts until its article or change is deleted, or a
   revision renames or swaps the split's halves.
