@@ -1,10 +1,7 @@
 # Notes
 
 ## Open questions
-SPEC.md is silent on this, and the owner has left it open.
-
-- **Should a reader learn that their search changed?** They aren't told, and a committed change
-  keeps only its totals. The gains and losses could be kept, and shown to each search's reader.
+There are none.
 
 ## Rules that must always hold
 1. My saved search returns exactly the same articles after a change, or else the owner was shown it,
@@ -19,15 +16,31 @@ SPEC.md is silent on this, and the owner has left it open.
    was already under way.
 9. No search gains and loses more articles in total than it would if its retired tags could only be
    read alike, and a commit gives it the meaning that it had in the reviewed trial.
+10. If a commit changes my search's query or results, I get a notice, with exactly the articles that
+    it gained and lost. They're the ones that the owner reviewed.
+11. Nobody else sees or dismisses my notices.
+12. My notice stays as it was made, until I dismiss it, its search is deleted, or the limit of five
+    pushes it out.
 
 ## Other rules
-The owner has settled these five:
+The owner has settled these:
 - An article that matches both sides of a split takes both halves.
 - A condition sees the article's tags before the change, and the whole words of its title.
 - A retired name is never used again.
 - An owner may commit their own change.
-- A change that would make over 10,000 tags, counting retired ones, or write over 64 MiB, is refused
-  only at its commit.
+- A change that would make over 10,000 tags, counting retired ones, or write too much, is refused
+  only at its commit. Its notices mustn't be what makes it too large, so the limit is 1 GiB.
+- A commit leaves one notice for each search whose query or results it changes, and for no other.
+  They're saved with it, all or none. A trial or a refused commit leaves none, and nor did the
+  commits from before there were notices.
+- A notice shows nothing of its change but the time and `because`. That has each tag that was split,
+  retired or merged into another, if `before` names it or `after` names one of its successors.
+- A notice may name retired tags. Only the titles of its articles are read afresh, and a title is
+  null if no article now has that id.
+- A search keeps five notices at most. A sixth pushes out the oldest of the other five that gained
+  and lost nothing, or else the oldest. They're all deleted with the search.
+- Someone else's notice gets the same 404 as an unknown id, even for an owner. Dismissing one
+  changes no search and voids no review.
 
 The rest:
 - A change's steps all happen at once. A tag is merged, split or retired by one step at most, and
@@ -50,7 +63,7 @@ The rest:
   gained or lost; or the name or query of a search that's affected, or that reads a retired tag as
   on every article. Other edits leave it valid, even new conditions that give every article the same
   tags.
-- A commit changes only the tags of articles and the queries of searches.
+- A commit changes only the tags of articles, and the queries and notices of searches.
 - Several changes may be open. One that names a tag which has since been retired has to be revised.
 - Any librarian may revise any open change. Its author stays whoever submitted it.
 - A committed change keeps its steps, who committed it, when, and its totals.
