@@ -170,8 +170,10 @@ test "a trial shows what a change would do, and changes nothing" {
     expect affected.json_at("items.0.lost") == `["tax"]`
     expect affected.json_at("items.1.gained") == `["app"]`
     expect affected.json_at("items.2.lost") == `["app"]`
-    expect column(lee.get("{change}/trial/rewritten"), "after")
-      == "invoices or refunds faq mobile false"
+    expect affected.json_at("items.1.because") == `[{"tag":"questions","into":["faq"]}]`
+    rewritten = lee.get("{change}/trial/rewritten")
+    expect column(rewritten, "after") == "invoices or refunds faq mobile false"
+    expect rewritten.json_at("items.2.because") == `[{"tag":"legacy","into":[]}]`
 
     retagged = lee.get("{change}/trial/retagged")
     expect column(retagged, "id") == "app invoice refund tax"

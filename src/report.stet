@@ -1,6 +1,7 @@
 // What a trial shows to those who review it.
 import json { Json }
 import ./access { Role }
+import ./cause { Cause }
 import ./query { holds }
 import ./syntax
 import ./trial { ArticleTrial, Trial }
@@ -14,6 +15,7 @@ pub data SearchReport {
   after: Text,
   gained: List<Text>,
   lost: List<Text>,
+  because: List<Cause>,
 }
 
 pub SearchReport is Json { writes_null = true }
@@ -50,6 +52,10 @@ pub fn of_search(trial: Trial, position: Size, viewer: Role) -> SearchReport {
     after: syntax.write(search.query),
     gained: search.gained.list().map(at => trial.articles[at].id),
     lost: search.lost.list().map(at => trial.articles[at].id),
+    because: cause.pick(
+      trial.causes.all,
+      trial.causes.of_search(search.before.query, search.query),
+    ),
   }
 }
 

@@ -1,6 +1,7 @@
 // Tries a plan on a copy of the articles and searches, and compares each search's results.
 import bitset { BitSet }
 import ./article { Article }
+import ./cause { Causes }
 import ./index { Index }
 import ./plan { Placements, Plan, gives, is_target, needs_placing }
 import ./query { Query, holds, mentions }
@@ -36,6 +37,7 @@ pub fn SearchTrial.is_affected(self) -> Bool {
 
 pub type Trial {
   pub readonly plan: Plan,
+  pub readonly causes: Causes,
   pub readonly articles: List<ArticleTrial>,
   pub readonly searches: List<SearchTrial>,
 }
@@ -141,7 +143,7 @@ pub fn run(take plan: Plan, candidates: [Candidate], saved: [(Text, Search)]) ->
   }
 
   searches = saved.map(((id, search)) => try_search(plan, indexes, id, search))
-  Trial { plan, articles, searches }
+  Trial { plan, causes: Causes(plan), articles, searches }
 }
 
 fn try_article(plan: Plan, candidate: Candidate) -> ArticleTrial {

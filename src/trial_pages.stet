@@ -31,7 +31,8 @@ fn SearchList.has(self, search: SearchTrial) -> Bool {
   }
 }
 
-// A search's gains and losses are never cut short, so a page ends early once it has this many.
+// A search's lists are never cut short, so a page ends early once it has this many gains and
+// losses, or this many causes.
 const ids_per_page = 100_000
 
 pub fn page_of_searches(
@@ -63,9 +64,9 @@ pub fn page_of_searches(
   claim result.review == fingerprint(trial)
 
   review = fingerprint(trial)
-  var items = List<SearchReport>(), ids = 0
+  var items = List<SearchReport>(), ids = 0, causes = 0
   for position, search in trial.searches {
-    invariant ids == 0 or not items.is_empty()
+    invariant (ids == 0 and causes == 0) or not items.is_empty()
     invariant every at in 0..position {
       if list.has(trial.searches[at]) and wanted.from < trial.searches[at].id {
         items.has(report.of_search(trial, at, viewer))
@@ -81,12 +82,14 @@ pub fn page_of_searches(
     }
 
     if search.id <= wanted.from or not list.has(search) { continue }
-    if items.size == wanted.limit or ids >= max_ids {
+    if items.size == wanted.limit or ids >= max_ids or causes >= max_ids {
       return TrialPage { review, items, next: items.last()?.id }
     }
 
+    item = report.of_search(trial, position, viewer)
     ids += search.distance()
-    items.push(report.of_search(trial, position, viewer))
+    causes += item.because.size
+    items.push(item)
   }
 
   TrialPage { review, items, next: none }

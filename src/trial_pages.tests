@@ -38,6 +38,13 @@ test "a page ends once it has enough ids, and the next starts just after it" {
   expect pages_of(tried, 10, 17) == [["000000", "000002", "000003"]]
 }
 
+test "a page ends once it has enough causes, though no article is gained or lost" {
+  either: Shape = :group(:any_of, [:leaf(:a), :leaf(:b)])
+  page = page_of_searches(trial_of([either; 3]), :rewritten, Wanted {}, :owner, max_ids: 2)
+  expect page.items.all(item => item.gained.is_empty() and item.lost.is_empty())
+  expect page.items.size == 2 and page.next == "000001"
+}
+
 test "the pages list each affected search once, wherever they end" (shapes: [Shape; 8]) {
   tried = trial_of(shapes)
   affected = tried.searches.filter(search => search.is_affected()).map(search => search.id)
