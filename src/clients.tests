@@ -105,3 +105,9 @@ pub fn review(staff: TestClient, change: Str) -> Text {
 pub fn commit(owner: TestClient, change: Str, reviewed: Str) -> Reply {
   owner.post("{change}/commit", json.object().put("review", reviewed).finish())
 }
+
+// Submits a change, reviews it and commits it.
+pub fn commit_steps(owner: TestClient, steps: [Text]) {
+  change = submit(owner, steps)
+  expect commit(owner, change, review(owner, change)).status() == 200
+}

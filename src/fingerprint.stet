@@ -164,7 +164,7 @@ spec fn describes_article(item: ArticleReport, article: ArticleTrial) -> Bool {
   }
 }
 
-spec fn is_gained_or_lost(at: Int, searches: [SearchTrial]) -> Bool {
+pub spec fn is_gained_or_lost(at: Int, searches: [SearchTrial]) -> Bool {
   any search in searches { search.gained.has(at) or search.lost.has(at) }
 }
 
@@ -179,7 +179,7 @@ spec fn lists_articles(listed: [ArticleReport], trial: Trial) -> Bool {
     }
 }
 
-fn gained_or_lost(searches: [SearchTrial]) -> BitSet {
+pub fn gained_or_lost(searches: [SearchTrial]) -> BitSet {
   claim every at: Int { result.has(at) == is_gained_or_lost(at, searches) }
 
   var involved = BitSet()

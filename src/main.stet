@@ -13,6 +13,7 @@ import ./access
 import ./accounts
 import ./article_routes
 import ./change_routes
+import ./notice_routes
 import ./placement_routes
 import ./refusals
 import ./review_routes
@@ -25,6 +26,7 @@ fn add_routes(edit router: http.Router<Text>) {
   tag_routes.add_routes(edit router)
   article_routes.add_routes(edit router)
   search_routes.add_routes(edit router)
+  notice_routes.add_routes(edit router)
   change_routes.add_routes(edit router)
   placement_routes.add_routes(edit router)
   review_routes.add_routes(edit router)

@@ -573,7 +573,7 @@ test "whatever fails, a commit is saved whole or not at all" {
 }
 
 fn everything(reader: TestClient) -> List<Text> {
-  ["/tags", "/articles", "/searches"].map(path => reader.get(path).body)
+  ["/tags", "/articles", "/searches", "/notices"].map(path => reader.get(path).body)
 }
 
 fn texts_at(reply: Reply, path: Str) -> List<Text> { json.decode<List<Text>>(reply.json_at(path)) }

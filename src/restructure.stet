@@ -4,6 +4,7 @@ import server/store
 import ./article { Article }
 import ./change { Change, Receipt }
 import ./fingerprint { fingerprint }
+import ./notify { notify }
 import ./plan { Placements, Plan, gives, is_target, needs_placing }
 import ./query { holds, same_terms }
 import ./report
@@ -76,7 +77,7 @@ pub fn new_tags(state: State, trial: Trial) -> List<Text> {
 }
 
 // The trial is run again here, in the same transaction that saves it.
-pub fn commit(edit state: State, id: Str, review: Str, owner: Str, now: Moment) {
+pub fn commit(edit state: State, id: Str, review: Str, owner: Str, now: Moment, bulletin_id: Str) {
   // It saves the trial that was reviewed, and only if every article is placed.
   claim if succeeds {
     try_change(old state, id) returns trial
@@ -98,7 +99,7 @@ pub fn commit(edit state: State, id: Str, review: Str, owner: Str, now: Moment) 
   claim if articles_are_current(old state) { articles_are_current(state) }
   claim if searches_are_current(old state) { searches_are_current(state) }
 
-  // Nothing else changes, but for the receipt.
+  // Nothing else changes, but for the notices and the receipt.
   claim identical(state.placements, old state.placements)
   claim state.changes.differs_only_at(old state.changes, id)
   claim if succeeds {
@@ -132,6 +133,7 @@ pub fn commit(edit state: State, id: Str, review: Str, owner: Str, now: Moment) 
   proof unaffected_stored_searches_keep_their_results(trial, old state, state)
   proof articles_stay_current(trial, old state, state)
   proof searches_stay_current(trial, old state, state)
+  notify(edit state, trial, bulletin_id, now)
   receipt = Receipt { by: owner, at: now, totals: report.totals(trial) }
   _ = state.changes.update(id, change => { change.committed = receipt })
 }

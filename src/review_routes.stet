@@ -6,6 +6,7 @@ import server/verbs { Verbs }
 import ./access { Owner, Role, role_of }
 import ./change_routes
 import ./fingerprint { fingerprint }
+import ./notice
 import ./paging { Wanted }
 import ./report { ArticleReport, SearchReport, Totals }
 import ./restructure { try_change }
@@ -51,7 +52,8 @@ data Approval is Json { review: Text }
 
 fn commit(owner: Owner, request: Request, id: Str, approval: Approval) -> Response {
   database.write(request, owner.caller, (state, tx) => {
-    restructure.commit(edit state, id, approval.review, tx.user_id, tx.now)
+    bulletin_id = notice.bulletin_id(tx.new_id())
+    restructure.commit(edit state, id, approval.review, tx.user_id, tx.now, bulletin_id)
     http.json_of(200, change_routes.view(id, error.found(state.changes.get(id))))
   })
 }

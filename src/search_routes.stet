@@ -66,10 +66,12 @@ pub fn others_searches_are_hidden(
   proof_only(identical(before, after))
 }
 
-data SearchView is Json { id: Text, name: Text, query: Text }
+// `notices` is how many it has.
+data SearchView is Json { id: Text, name: Text, query: Text, notices: Int }
 
-fn view(id: Str, search: Search) -> SearchView {
-  SearchView { id, name: search.name, query: syntax.write(search.query) }
+fn view(state: State, id: Str, search: Search) -> SearchView {
+  notices = state.count_notices(id)
+  SearchView { id, name: search.name, query: syntax.write(search.query), notices }
 }
 
 fn list(caller: SignedIn<Text>, request: Request, wanted: Wanted) -> Page<SearchView> {
@@ -80,16 +82,17 @@ fn own_searches(state: State, reader: Str, wanted: Wanted) -> Page<SearchView> {
   claim every item in result.items {
     state.searches.row(item.id) is some(search)
       and search.reader == reader
-      and item == view(item.id, search)
+      and item == view(state, item.id, search)
   }
 
   rows = state.searches.all_with_key(it => it.reader, reader)
   page = rows.page(wanted.from, wanted.limit, (id, search) => (id, search))
-  Page { items: page.items.map(((id, search)) => view(id, search)), next: page.next }
+  Page { items: page.items.map(((id, search)) => view(state, id, search)), next: page.next }
 }
 
 fn show(caller: SignedIn<Text>, id: Str) -> SearchView {
-  view(id, own_search(database.state(), caller.id, id))
+  state = database.state()
+  view(state, id, own_search(state, caller.id, id))
 }
 
 fn run(caller: SignedIn<Text>, request: Request, id: Str, wanted: Wanted) -> Page<ArticleView> {
@@ -126,7 +129,7 @@ fn create(caller: SignedIn<Text>, request: Request, new: NewSearch) -> Response 
   database.write(request, caller, (state, tx) => {
     (id, search) = (tx.new_id(), new.checked(state, tx.user_id))
     state.searches.insert(id, search)
-    Created(view(id, search)).respond()
+    Created(view(state, id, search)).respond()
   })
 }
 
@@ -142,14 +145,14 @@ fn replace_search(caller: SignedIn<Text>, request: Request, id: Str, new: NewSea
     }
 
     state.searches.put(id, search)
-    http.json_of(200, view(id, search))
+    http.json_of(200, view(state, id, search))
   })
 }
 
 fn delete(caller: SignedIn<Text>, request: Request, id: Str) -> Response {
   database.write(request, caller, (state, tx) => {
     _ = own_search(state, tx.user_id, id)
-    state.searches.remove(id)
+    state.remove_search(id)
     http.empty(204)
   })
 }

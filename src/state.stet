@@ -6,6 +6,7 @@ import server/store
 import ./access { librarian_rank, owner_rank }
 import ./article { Article }
 import ./change { Change }
+import ./notice { Bulletin, Notice, NoticeKey }
 import ./plan { Placements }
 import ./query { mentions }
 import ./refusals
@@ -25,6 +26,15 @@ pub PlacementIndexes is store.Indexes<(Text, Text), Placements> {
   fn add_keys(edit self, key: (Text, Text), _placed: Placements) { @article.add(key.1) }
 }
 
+pub data NoticeIndexes { reader: store.Index<Text>, search: store.Index<Text> }
+
+pub NoticeIndexes is store.Indexes<NoticeKey, Notice> {
+  fn add_keys(edit self, key: NoticeKey, notice: Notice) {
+    @reader.add(notice.reader)
+    @search.add(key.1)
+  }
+}
+
 pub type State {
   // By name. A retired tag keeps its row, so that its name is never used again.
   pub tags: store.Table<Text, TagStatus> = store.Table(),
@@ -35,6 +45,9 @@ pub type State {
   pub placements: store.Table<(Text, Text), Placements, store.InMemory, PlacementIndexes> =
     store.Table(),
   pub is_joining_open: Bool = true,
+  pub notices: store.Table<NoticeKey, Notice, store.InMemory, NoticeIndexes> = store.Table(),
+  // These are frozen so that reading one doesn't copy it.
+  pub bulletins: store.Table<Text, Frozen<Bulletin>> = store.Table(),
 }
 
 pub State is store.Tables
@@ -61,6 +74,8 @@ pub fn State.require_not_retired(self, tag: Str) {
 pub fn State.count_searches(self, reader: Str) -> Int {
   @searches.count_by(it => it.reader, reader)
 }
+
+pub fn State.count_notices(self, search: Str) -> Int { @notices.count_by(it => it.search, search) }
 
 pub fn State.open_change(self, id: Str) -> Change {
   change = error.found(@changes.get(id))
@@ -101,6 +116,17 @@ pub fn State.remove_change(edit self, id: Str) {
   _ = @placements.remove_range(:under(id))
 }
 
+// A bulletin goes with the last of its notices.
+pub fn State.remove_notice(edit self, key: NoticeKey) {
+  @notices.remove(key)
+  if @notices.count_under(key.0) == 0 { @bulletins.remove(key.0) }
+}
+
+pub fn State.remove_search(edit self, id: Str) {
+  @searches.remove(id)
+  for key in @notices.all_with_key(it => it.search, id).keys() { @remove_notice(key) }
+}
+
 // The library calls this as the member who has been removed.
 pub fn State.remove_member(edit self, edit tx: Tx, _member_id: Str) {
   claim every id: Text {
@@ -116,7 +142,7 @@ pub fn State.remove_member(edit self, edit tx: Tx, _member_id: Str) {
         or (@searches.row(other) is none and ids.has(other))
     }
 
-    @searches.remove(id)
+    @remove_search(id)
   }
 }
 
@@ -126,8 +152,16 @@ pub State is saved_state.Stored {
   // This runs after every change, whichever route made it. If a rule is broken, nothing is saved.
   fn rules(before: State, after: State, edit tx: Tx) {
     // A new table won't compile until it's listed here.
-    State { tags: _, articles: _, searches: _, changes: _, placements: _, is_joining_open: _ } =
-      after
+    State {
+      tags: _,
+      articles: _,
+      searches: _,
+      changes: _,
+      placements: _,
+      is_joining_open: _,
+      notices: _,
+      bulletins: _,
+    } = after
 
     guard_roles(before, after, edit tx)
     guard_retirement(before, after, edit tx)

@@ -1,5 +1,6 @@
 // These tests break each rule in `State.rules` on purpose. The routes never do, so nothing else
 // would notice if a rule were weakened or removed.
+import bitset { BitSet }
 import ./change { Receipt }
 import ./report { Totals }
 import ./plan { Side }
@@ -89,11 +90,31 @@ test "all the searches together have a limit" {
   expect (tx.broken_rule is none) == (others == 9_999)
 }
 
-test "a removed member's searches are deleted, and nobody else's are" {
+fn notice_for(reader: Str) -> Notice {
+  (gained, lost, because) = (BitSet(), BitSet(), BitSet())
+  Notice { reader, name: "Mine", before: "legacy", after: "billing", gained, lost, because }
+}
+
+fn add_notice(edit state: State, bulletin: Str, search: Str, reader: Str) {
+  if not state.bulletins.has(bulletin) {
+    shared = Bulletin { at: Moment.epoch(), causes: [], articles: Map() }
+    state.bulletins.put(bulletin, Frozen.of(shared))
+  }
+
+  state.notices.put((bulletin, search), notice_for(reader))
+}
+
+test "a removed member's searches and notices are deleted, and nobody else's are" {
   var state = example(), tx = saved_state.fake_tx("ann", Moment.epoch())
   add_searches(edit state, 2)
+  for search in ["0", "1"] {
+    for bulletin in ["1", "10"] { add_notice(edit state, bulletin, search, "ann") }
+  }
+
+  add_notice(edit state, "10", "bo's", "bo")
   state.remove_member(edit tx, "ann")
   expect state.searches.all().keys() == ["bo's"]
+  expect state.notices.all().keys() == [("10", "bo's")] and state.bulletins.all().keys() == ["10"]
 }
 
 fn add_changes(edit state: State, count: Int) {

@@ -1,0 +1,136 @@
+// These tests run the real server, as those in main.tests do.
+import json
+import server/scenarios { Reply, TestClient, anonymous, kill, start }
+import ./clients {
+  add_tags, column, commit, log_in_as_owner, make_librarian, merge, owner_settings, place,
+  put_article, retire, review, save_search, search_body, sign_up, split, submit, commit_steps,
+}
+import ./main
+
+with scenarios
+
+fn with_server(scenario: fn()) { scenarios.run(main.main, settings: owner_settings, scenario) }
+
+// Ann has saved the first five searches, and Bo the sixth.
+data Example {
+  olive: TestClient,
+  ann: TestClient,
+  bo: TestClient,
+  change: Text,
+  searches: List<Text>,
+}
+
+fn set_up_example() -> Example {
+  (olive, ann, bo) = (log_in_as_owner(), sign_up("ann"), sign_up("bo"))
+  add_tags(olive, "billing faq questions help old")
+  for (id, tags) in [
+    ("a", "billing faq"),
+    ("b", "billing questions"),
+    ("c", "help"),
+    ("d", "old"),
+  ] {
+    _ = put_article(olive, id, "About {id}", tags)
+  }
+
+  queries: List<Str> = ["faq", "billing and not faq", "old", "billing", "questions or faq or help"]
+  searches = queries.map(query => save_search(ann, query)) + [save_search(bo, "questions")]
+  change = submit(olive, [merge("questions help faq", "faq"), retire("old")])
+  Example { olive, ann, bo, change, searches }
+}
+
+fn committed_example() -> Example {
+  example = set_up_example()
+  Example { olive, change, .. } = example
+  expect commit(olive, change, review(olive, change)).status() == 200
+  example
+}
+
+const merged = `[{"tag":"help","into":["faq"]},{"tag":"questions","into":["faq"]}]`
+
+data NoticePage is Json { items: List<NoticeView>, next: Text? }
+
+fn notices_on(page: Reply) -> List<NoticeView> { json.decode_strict<NoticePage>(page.body).items }
+
+// What each notice on a page says about its search.
+fn told(page: Reply) -> List<Text> {
+  notices_on(page).map(notice => {
+    NoticeView { before, after, gained, lost, because, .. } = notice
+    "{before} > {after} +{gained} -{lost} {json.encode(because)}"
+  })
+}
+
+test "a commit leaves a notice for each search that it changes, and a trial leaves none" {
+  with_server(() => {
+    Example { olive, ann, bo, change, searches } = set_up_example()
+    (affected, rewritten) =
+      (olive.get("{change}/trial/affected"), olive.get("{change}/trial/rewritten"))
+    expect commit(olive, change, "another review").text_at("error") == "stale_review"
+    expect ann.get("/notices").body == `{"items":[],"next":null}`
+
+    at = commit(olive, change, affected.text_at("review")).text_at("committed.at")
+    page = ann.get("/notices")
+    expect told(page) == [
+      "faq > faq +2 -0 {merged}",
+      "billing and not faq > billing and not faq +0 -1 {merged}",
+      `old > false +0 -1 [{"tag":"old","into":[]}]`,
+      "questions or faq or help > faq +0 -0 {merged}",
+    ]
+
+    expect column(page, "search") == [0, 1, 2, 4].map(i => searches[i]).join(" ")
+    expect column(page, "at") == [at; 4].join(" ")
+    expect column(ann.get("/searches"), "notices") == "1 1 1 0 1"
+    expect ann.get("/searches/{searches[0]}").int_at("notices") == 1
+    expect told(bo.get("/notices")) == ["questions > faq +2 -0 {merged}"]
+    expect told(olive.get("/notices")).is_empty()
+
+    for i in 0..3 {
+      expect affected.json_at("items.{i}.because") == page.json_at("items.{i}.because")
+    }
+
+    expect rewritten.json_at("items.0.because") == page.json_at("items.2.because")
+    expect rewritten.json_at("items.1.because") == merged
+  })
+}
+
+test "a search that's saved after the review, and isn't affected, gets a notice too" {
+  with_server(() => {
+    Example { olive, bo, change, .. } = set_up_example()
+    reviewed = review(olive, change)
+    expect bo.post("/searches", search_body("help or questions or faq")).int_at("notices") == 0
+    expect commit(olive, change, reviewed).status() == 200
+    expect told(bo.get("/notices"))
+      == ["questions > faq +2 -0 {merged}", "help or questions or faq > faq +0 -0 {merged}"]
+  })
+}
+
+test "a split leaves its notice only once its articles are placed" {
+  with_server(() => {
+    (olive, ann) = (log_in_as_owner(), sign_up("ann"))
+    add_tags(olive, "billing")
+    _ = put_article(olive, "refund", "Getting a refund", "billing")
+    _ = put_article(olive, "tax", "Sales tax", "billing")
+    _ = save_search(ann, "billing")
+    change =
+      submit(olive, [split("billing", "refunds", "title:refund", "billing", "title:invoice")])
+    blocked = commit(olive, change, review(olive, change))
+    expect blocked.status() == 409 and blocked.text_at("error") == "unplaced_articles"
+    expect told(ann.get("/notices")).is_empty()
+
+    _ = place(olive, change, "tax", "billing", "billing")
+    expect commit(olive, change, review(olive, change)).status() == 200
+    expect told(ann.get("/notices"))
+      == [`billing > refunds or billing +0 -0 [{"tag":"billing","into":["billing","refunds"]}]`]
+  })
+}
+
+test "the latest commit's notices come first, whenever its change was submitted" {
+  with_server(() => {
+    (olive, ann) = (log_in_as_owner(), sign_up("ann"))
+    add_tags(olive, "a b")
+    for query in ["a", "b", "a and b"] { _ = save_search(ann, query) }
+    first_submitted = submit(olive, [merge("a", "x")])
+    commit_steps(olive, [merge("b", "y")])
+    _ = commit(olive, first_submitted, review(olive, first_submitted))
+    expect column(ann.get("/notices"), "after") == "x x and y y a and y"
+  })
+}
