@@ -8,7 +8,7 @@ import server/two_worlds
 import ./clients {
   add_tags, commit, review, place, split, change_body, make_librarian, merge, retire, submit,
   column, results, save_search, search_body, put_article, log_in, log_in_as_owner, owner_settings,
-  role_path, sign_up, ask_to_join, set_joining, member_id,
+  role_path, sign_up, ask_to_join, set_joining, member_id, commit_steps,
 }
 import ./model { Action, Center, Choice, Draft, Rule, Step }
 import ./report { SearchReport }
@@ -939,6 +939,13 @@ test "an old session needs the password to delete the account" {
   })
 }
 
+fn open_change(owner: TestClient) {
+  steps = [merge("a c", "b"), split("d", "x", "a", "y", "b"), retire("e")]
+  change = submit(owner, steps)
+  _ = owner.put(change, change_body(steps))
+  _ = place(owner, change, "quit", "d", "x y")
+}
+
 // The tags and articles are everyone's, so they're made once, and have no reader's name in them.
 fn with_articles(scenario: fn()) {
   with_server(() => {
@@ -947,10 +954,7 @@ fn with_articles(scenario: fn()) {
     _ = put_article(olive, "pay", "Paying", "a")
     _ = put_article(olive, "quit", "Leaving", "d")
     _ = put_article(olive, "stay", "Staying", "d")
-    steps = [merge("a c", "b"), split("d", "x", "a", "y", "b"), retire("e")]
-    change = submit(olive, steps)
-    _ = olive.put(change, change_body(steps))
-    _ = place(olive, change, "quit", "d", "x y")
+    open_change(olive)
     add_tags(olive, "f")
     other = submit(olive, [retire("f")])
     _ = commit(olive, other, review(olive, other))
@@ -958,11 +962,27 @@ fn with_articles(scenario: fn()) {
   })
 }
 
+// The search gains "pay" and loses "stay". Its tags are new, and are retired at once, so the commit
+// changes nobody else's.
+fn leave_notice(owner: TestClient, reader: TestClient, name: Str) {
+  number = access_test.names.find_where(each => each == name) else panic("that's no customer")
+  (merged, gone) = ("merged{number}", "gone{number}")
+  add_tags(owner, "{merged} {gone}")
+  _ = put_article(owner, "stay", "Staying", "d {gone}")
+  body = json.object().put("name", name).put("query", "{merged} or {gone}").finish()
+  for _ in 0..2 { _ = reader.post("/searches", body) }
+  commit_steps(owner, [merge(merged, "a"), retire(gone)])
+  _ = reader.delete("/notices/{reader.get("/notices").text_at("items.1.id")}")
+}
+
 // A customer is one reader. The tests below find each route by themselves.
 fn set_up_customer(name: Str) -> Customer {
   (reader, spare, olive) = (sign_up(name), log_in(name), log_in_as_owner())
   _ = olive.put(role_path(name), `{"role":"reader"}`)
-  _ = reader.post("/searches", json.object().put("name", name).put("query", "a or not b").finish())
+  leave_notice(olive, reader, name)
+  open_change(olive)
+  body = json.object().put("name", name).put("query", "a or not b").finish()
+  _ = reader.put("/searches/{reader.post("/searches", body).text_at("id")}", body)
   Customer {
     people: [reader],
     staff: [olive],

@@ -39,3 +39,8 @@ test "a later bulletin sorts first" (a: u32, b: u32) {
 
 // A notice's id, as its reader sees it.
 pub fn id_of(key: NoticeKey) -> Text { "{key.0}-{key.1}" }
+
+pub fn key_of(id: Str) -> NoticeKey? {
+  (bulletin, search) = id.cut('-')
+  (bulletin, try search)
+}

@@ -1,13 +1,28 @@
 // The routes by which readers learn what commits did to their searches.
+import error
 import json { Json }
-import server/http { Request, SignedIn }
+import server/http { Request, Response, SignedIn }
 import server/verbs { Verbs }
 import ./cause { Cause }
-import ./notice { Bulletin, Notice, NoticeKey, id_of }
+import ./notice { Bulletin, Notice, NoticeKey, id_of, key_of }
 import ./paging { Page, Wanted }
+import ./search_routes { own_search }
 import ./state { database, State }
 
-pub fn add_routes(edit router: http.Router<Text>) { router.read("GET /notices", list) }
+pub fn add_routes(edit router: http.Router<Text>) {
+  router.read("GET /notices", list)
+  router.read("GET /searches/:id/notices", list_for_search)
+  router.read("GET /notices/:id", show)
+  router.write("DELETE /notices/:id", dismiss)
+}
+
+// Someone else's notice gets 404, as if it didn't exist.
+fn own_notice(state: State, reader: Str, id: Str) -> (NoticeKey, Notice) {
+  key = error.found(key_of(id))
+  notice = error.found(state.notices.get(key))
+  if notice.reader != reader { fail error.not_found() }
+  (key, notice)
+}
 
 pub data NoticeView is Json {
   id: Text,
@@ -49,4 +64,35 @@ fn own_notices(state: State, reader: Str, wanted: Wanted) -> Page<NoticeView> {
   rows = state.notices.all_with_key(it => it.reader, reader)
   page = rows.page(wanted.from, wanted.limit, (key, notice) => view(state, key, notice))
   Page { items: page.items, next: page.next }
+}
+
+fn list_for_search(
+  caller: SignedIn<Text>,
+  request: Request,
+  id: Str,
+  wanted: Wanted,
+) -> Page<NoticeView> {
+  database.read(request, state => notices_of_search(state, caller.id, id, wanted))
+}
+
+fn notices_of_search(state: State, reader: Str, id: Str, wanted: Wanted) -> Page<NoticeView> {
+  _ = own_search(state, reader, id)
+  rows = state.notices.all_with_key(it => it.search, id)
+  page = rows.page(wanted.from, wanted.limit, (key, notice) => view(state, key, notice))
+  Page { items: page.items, next: page.next }
+}
+
+fn show(caller: SignedIn<Text>, request: Request, id: Str) -> NoticeView {
+  database.read(request, state => {
+    (key, notice) = own_notice(state, caller.id, id)
+    view(state, key, notice)
+  })
+}
+
+fn dismiss(caller: SignedIn<Text>, request: Request, id: Str) -> Response {
+  database.write(request, caller, (state, tx) => {
+    (key, _) = own_notice(state, tx.user_id, id)
+    state.remove_notice(key)
+    http.empty(204)
+  })
 }

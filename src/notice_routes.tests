@@ -134,3 +134,60 @@ test "the latest commit's notices come first, whenever its change was submitted"
     expect column(ann.get("/notices"), "after") == "x x and y y a and y"
   })
 }
+
+fn first_notice(reader: TestClient) -> Text {
+  "/notices/" + reader.get("/notices").text_at("items.0.id")
+}
+
+// Calls each route that takes the path of a notice or of its search.
+fn try_routes(caller: TestClient, notice: Str, search: Str) -> List<Reply> {
+  [caller.get(notice), caller.get("{search}/notices"), caller.delete(notice)]
+}
+
+test "someone else's notice is refused just as an unknown one is" {
+  unknown_id = each("x", "x-y")
+  with_server(() => {
+    Example { olive, ann, bo, searches, .. } = committed_example()
+    (notice, search) = (first_notice(bo), "/searches/{searches[5]}")
+    for other in [ann, make_librarian("lee"), olive] {
+      unknown = try_routes(other, "/notices/{unknown_id}", "/searches/{unknown_id}")
+      for i, refused in try_routes(other, notice, search) {
+        expect refused.status() == 404 and refused.body == unknown[i].body
+      }
+    }
+
+    expect try_routes(anonymous(), notice, search).all(reply => reply.status() == 401)
+    expect anonymous().get("/notices").status() == 401
+    expect bo.get(notice).body == bo.get("/notices").json_at("items.0")
+    expect bo.get("{search}/notices").body == bo.get("/notices").body
+  })
+}
+
+test "dismissing notices between pages skips no other, and deleting a search deletes its own" {
+  with_server(() => {
+    Example { ann, searches, .. } = committed_example()
+    first = ann.get("/notices?limit=2")
+    for notice in notices_on(first) { expect ann.delete("/notices/{notice.id}").status() == 204 }
+
+    last = ann.get("/notices?limit=2&from={first.text_at("next")}")
+    expect column(last, "search") == "{searches[2]} {searches[4]}"
+      and last.json_at("next") == "null"
+    expect ann.delete("/notices/{first.text_at("items.0.id")}").status() == 404
+
+    expect ann.delete("/searches/{searches[2]}").status() == 204
+    expect column(ann.get("/notices"), "search") == searches[4]
+    expect ann.get("/notices/{last.text_at("items.0.id")}").status() == 404
+    expect column(ann.get("/searches"), "notices") == "0 0 0 1"
+  })
+}
+
+test "dismissing a notice changes no search and voids no review" {
+  with_server(() => {
+    Example { olive, bo, .. } = committed_example()
+    change = submit(olive, [retire("faq")])
+    reviewed = review(olive, change)
+    expect bo.delete(first_notice(bo)).status() == 204
+    expect column(bo.get("/searches"), "query") == "faq"
+    expect commit(olive, change, reviewed).status() == 200
+  })
+}

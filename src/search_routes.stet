@@ -23,7 +23,7 @@ pub fn add_routes(edit router: http.Router<Text>) {
 }
 
 // Someone else's search gets 404, as if it didn't exist.
-fn own_search(state: State, reader: Str, id: Str) -> Search {
+pub fn own_search(state: State, reader: Str, id: Str) -> Search {
   claim if succeeds { result.reader == reader }
   claim succeeds == (state.searches.row(id) is some(stored) and stored.reader == reader)
   claim if succeeds { state.searches.row(id) == some(result) }
