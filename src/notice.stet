@@ -7,6 +7,11 @@ import ./cause { Cause }
 // or lost, by its position in the trial.
 pub data Bulletin { at: Moment, causes: List<Cause>, articles: Map<Int, Text> }
 
+// The ids of the articles at these positions. They're in order, as a trial's are.
+pub fn Bulletin.ids_at(self, positions: BitSet) -> List<Text> {
+  positions.list().map(at => @articles.get(at) else panic("a bulletin has its notices' articles"))
+}
+
 // `gained` and `lost` are positions in its bulletin's articles, and `because` in its causes. The
 // queries are only ever shown, and take much less memory as text.
 pub data Notice {

@@ -13,6 +13,8 @@ pub fn add_routes(edit router: http.Router<Text>) {
   router.read("GET /notices", list)
   router.read("GET /searches/:id/notices", list_for_search)
   router.read("GET /notices/:id", show)
+  router.read("GET /notices/:id/gained", list_gained)
+  router.read("GET /notices/:id/lost", list_lost)
   router.write("DELETE /notices/:id", dismiss)
 }
 
@@ -87,6 +89,51 @@ fn show(caller: SignedIn<Text>, request: Request, id: Str) -> NoticeView {
     (key, notice) = own_notice(state, caller.id, id)
     view(state, key, notice)
   })
+}
+
+// `title` is the present one, or null if no article now has that id.
+data ArticleName { id: Text, title: Text? }
+ArticleName is Json { writes_null = true }
+
+type ArticleList = gained | lost
+
+fn list_gained(
+  caller: SignedIn<Text>,
+  request: Request,
+  id: Str,
+  wanted: Wanted,
+) -> Page<ArticleName> {
+  database.read(request, state => page_of_articles(state, caller.id, id, :gained, wanted))
+}
+
+fn list_lost(
+  caller: SignedIn<Text>,
+  request: Request,
+  id: Str,
+  wanted: Wanted,
+) -> Page<ArticleName> {
+  database.read(request, state => page_of_articles(state, caller.id, id, :lost, wanted))
+}
+
+// `next` is the id of the page's last item.
+fn page_of_articles(
+  state: State,
+  reader: Str,
+  id: Str,
+  list: ArticleList,
+  wanted: Wanted,
+) -> Page<ArticleName> {
+  (key, notice) = own_notice(state, reader, id)
+  positions = match list {
+    :gained => notice.gained
+    :lost => notice.lost
+  }
+
+  left = bulletin_for(state, key).ids_at(positions).filter(article => wanted.from < article)
+  items = left.first_items(wanted.limit)
+    .map(article => ArticleName { id: article, title: state.articles.get(article)?.title })
+
+  Page { items, next: if items.size < left.size { items.last()?.id } else { none } }
 }
 
 fn dismiss(caller: SignedIn<Text>, request: Request, id: Str) -> Response {

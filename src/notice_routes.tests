@@ -141,7 +141,8 @@ fn first_notice(reader: TestClient) -> Text {
 
 // Calls each route that takes the path of a notice or of its search.
 fn try_routes(caller: TestClient, notice: Str, search: Str) -> List<Reply> {
-  [caller.get(notice), caller.get("{search}/notices"), caller.delete(notice)]
+  reads = [notice, "{notice}/gained", "{notice}/lost", "{search}/notices"]
+  reads.map(path => caller.get(path)) + [caller.delete(notice)]
 }
 
 test "someone else's notice is refused just as an unknown one is" {
@@ -189,5 +190,40 @@ test "dismissing a notice changes no search and voids no review" {
     expect bo.delete(first_notice(bo)).status() == 204
     expect column(bo.get("/searches"), "query") == "faq"
     expect commit(olive, change, reviewed).status() == 200
+  })
+}
+
+test "a notice lists the articles that were gained and lost, in pages" {
+  with_server(() => {
+    ann = committed_example().ann
+    notices = notices_on(ann.get("/notices")).map(notice => "/notices/{notice.id}")
+    expect notices.map(notice => column(ann.get("{notice}/gained"), "id")) == ["b c", "", "", ""]
+    expect notices.map(notice => column(ann.get("{notice}/lost"), "id")) == ["", "b", "d", ""]
+
+    first = ann.get("{notices[0]}/gained?limit=1")
+    expect first.json_at("items") == `[{"id":"b","title":"About b"}]`
+    expect ann.get("{notices[0]}/gained?limit=1&from={first.text_at("next")}").body
+      == `{"items":[{"id":"c","title":"About c"}],"next":null}`
+  })
+}
+
+test "later edits, commits and restarts alter nothing in a notice but its articles' titles" {
+  with_server(() => {
+    Example { olive, ann, searches, .. } = committed_example()
+    notice = first_notice(ann)
+    as_made = ann.get(notice).body
+    _ = put_article(olive, "b", "VAT", "billing faq")
+    _ = olive.delete("/articles/c")
+    for id in ["0", "e"] { _ = put_article(olive, id, "New", "faq") }
+    edited = ann.put("/searches/{searches[0]}", `{"name":"Money","query":"billing"}`)
+    expect edited.int_at("notices") == 1
+    if each(false, true) { commit_steps(olive, [merge("faq billing", "all")]) }
+
+    kill()
+    start([])
+    expect ann.get(notice).body == as_made and ann.get(notice).text_at("name") == "My search"
+    expect ann.get("{notice}/gained").json_at("items")
+      == `[{"id":"b","title":"VAT"},{"id":"c","title":null}]`
+    expect ann.put("/searches/{searches[2]}", search_body("old")).text_at("error") == "retired_tag"
   })
 }
