@@ -24,6 +24,8 @@ pub data Notice {
   because: BitSet,
 }
 
+pub fn Notice.kept_its_results(self) -> Bool { @gained.is_empty() and @lost.is_empty() }
+
 // The ids of a notice's bulletin and search. So notices are stored in the order they're listed in:
 // latest commit first, and then by search.
 pub type NoticeKey = (Text, Text)

@@ -227,3 +227,51 @@ test "later edits, commits and restarts alter nothing in a notice but its articl
     expect ann.put("/searches/{searches[2]}", search_body("old")).text_at("error") == "retired_tag"
   })
 }
+
+// Six commits take a search from t0 to t6. Each gains it an article (+), loses it one (-), or does
+// neither (=).
+test "a sixth notice pushes out the oldest that gained and lost nothing, or else the oldest" {
+  (effects, kept) = each(
+    ("+=====", "t6 t5 t4 t3 t1"),
+    ("+++++=", "t6 t5 t4 t3 t2"),
+    ("-+=+=+", "t6 t5 t4 t2 t1"),
+    ("======", "t6 t5 t4 t3 t2"),
+  )
+
+  with_server(() => {
+    (olive, ann) = (log_in_as_owner(), sign_up("ann"))
+    add_tags(olive, "t0 out")
+    _ = put_article(olive, "a", "Paper", "t0")
+    search = save_search(ann, "t0 and not out")
+    for i, effect in effects.bytes {
+      add_tags(olive, "x{i}")
+      _ = put_article(olive, "{i}", "Paper", if effect == '-' { "t{i} x{i}" } else { "x{i}" })
+      commit_steps(olive, match effect {
+        '+' => [merge("t{i} x{i}", "t{i + 1}")]
+        '-' => [merge("t{i}", "t{i + 1}"), merge("x{i}", "out")]
+        else => [merge("t{i}", "t{i + 1}")]
+      })
+    }
+
+    first = ann.get("/searches/{search}/notices?limit=3")
+    last = ann.get("/searches/{search}/notices?from={first.text_at("next")}")
+    expect "{column(first, "after")} {column(last, "after")}".replace(" and not out", "") == kept
+    expect ann.get("/searches/{search}").int_at("notices") == 5
+  })
+}
+
+test "a notice keeps its articles when the others from its commit are pushed out or dismissed" {
+  with_server(() => {
+    Example { olive, ann, bo, searches, .. } = committed_example()
+    lost = "/notices/{ann.get("/searches/{searches[2]}/notices").text_at("items.0.id")}/lost"
+    _ = bo.delete(first_notice(bo))
+    for i in 0..5 {
+      add_tags(olive, "x{i}")
+      _ = put_article(olive, "{i}", "Paper", "billing x{i}")
+      commit_steps(olive, [merge("x{i}", "faq")])
+    }
+
+    expect column(ann.get("/searches"), "notices") == "5 5 1 0 5"
+    expect column(ann.get(lost), "id") == "d"
+  })
+}

@@ -58,6 +58,7 @@ pub const max_tags = 10_000
 pub const max_articles = 10_000
 pub const max_searches = 10_000
 pub const max_searches_per_reader = 100
+pub const max_notices_per_search = 5
 pub const max_changes = 10_000
 
 pub fn State.is_active(self, tag: Str) -> Bool { @tags.get(tag) is some(:active) }
