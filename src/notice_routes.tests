@@ -1,9 +1,11 @@
 // These tests run the real server, as those in main.tests do.
 import json
-import server/scenarios { Reply, TestClient, anonymous, kill, start }
+import tasks
+import server/scenarios { Reply, TestClient, anonymous, becomes_true, kill, start }
 import ./clients {
   add_tags, column, commit, log_in_as_owner, make_librarian, merge, owner_settings, place,
   put_article, retire, review, save_search, search_body, sign_up, split, submit, commit_steps,
+  member_id,
 }
 import ./main
 
@@ -273,5 +275,42 @@ test "a notice keeps its articles when the others from its commit are pushed out
 
     expect column(ann.get("/searches"), "notices") == "5 5 1 0 5"
     expect column(ann.get(lost), "id") == "d"
+  })
+}
+
+test "a reader who has notices can leave or be removed, and others keep theirs" {
+  leaves = each(true, false)
+  with_server(() => {
+    Example { olive, ann, bo, .. } = committed_example()
+    gone = if leaves { ann.delete("/me") } else { olive.delete("/members/{member_id("ann")}") }
+    expect gone.status() == 204
+
+    // The rules refuse to delete a search and leave its notices.
+    change = submit(olive, [retire("faq")])
+    expect becomes_true(1s, () => olive.get("{change}/trial").int_at("totals.rewritten") == 1)
+    expect told(sign_up("ann").get("/notices")).is_empty()
+    expect column(bo.get("{first_notice(bo)}/gained"), "id") == "a c"
+  })
+}
+
+// `simulate` runs this many times, with the server's tasks in a different order each time.
+test "a commit that races a dismissal and a deletion leaves just the right notices" {
+  with_server(() => {
+    (olive, ann) = (log_in_as_owner(), sign_up("ann"))
+    add_tags(olive, "t0")
+    searches = [save_search(ann, "t0"), save_search(ann, "t0")]
+    for i in 0..5 { commit_steps(olive, [merge("t{i}", "t{i + 1}")]) }
+    oldest = ann.get("/searches/{searches[0]}/notices").text_at("items.4.id")
+    change = submit(olive, [merge("t5", "t6")])
+    reviewed = review(olive, change)
+    statuses = simulate(only: [], () => tasks.map_index(3, i => match i {
+      0 => commit(olive, change, reviewed).status()
+      1 => ann.delete("/notices/{oldest}").status()
+      else => ann.delete("/searches/{searches[1]}").status()
+    }))
+
+    // The oldest is either dismissed or pushed out, and no other goes in its place.
+    expect statuses == [200, 204, 204] or statuses == [200, 404, 204]
+    expect column(ann.get("/notices"), "after") == "t6 t5 t4 t3 t2"
   })
 }

@@ -167,6 +167,7 @@ pub State is saved_state.Stored {
     guard_roles(before, after, edit tx)
     guard_retirement(before, after, edit tx)
     guard_limits(after, edit tx)
+    guard_notices(before, after, edit tx)
 
     is_final = after.changes.all_old_rows(before.changes, change => change.committed is none)
     kept_final = tx.keeps_rule("a committed change is final", is_final)
@@ -283,6 +284,60 @@ fn guard_retirement(before: State, after: State, edit tx: Tx) {
     query => query.terms().all(tag => after.is_active(tag)),
   )
   tx.guard_rule("searches name only active tags", in_searches)
+}
+
+fn guard_notices(before: State, after: State, edit tx: Tx) {
+  tx.guard_rule("only a commit leaves a notice, and none is edited", stay_as_made(before, after))
+  tx.guard_rule(
+    "only its reader removes a notice, unless it's pushed out",
+    are_rightly_removed(before, after, tx.user_id),
+  )
+  tx.guard_rule("a notice belongs to a search and its reader", stay_with_searches(before, after))
+  tx.guard_rule("a bulletin lasts just as long as its notices", stay_with_bulletins(before, after))
+
+  within_limit = after.notices.all_changes(before.notices, (key, _, _) => {
+    after.count_notices(key.1) <= max_notices_per_search
+  })
+
+  tx.guard_rule("each search's notices have a limit", within_limit)
+}
+
+fn stay_as_made(before: State, after: State) -> Bool {
+  may_add = is_commit(before, after)
+  in_notices = after.notices.all_changes(before.notices, (_, was, now) => {
+    now is none or (was is none and may_add)
+  })
+
+  in_notices and after.bulletins.all_changes(before.bulletins, (_, was, now) => {
+    now is none or (was is none and may_add)
+  })
+}
+
+fn are_rightly_removed(before: State, after: State, user: Str) -> Bool {
+  may_push_out = is_commit(before, after)
+  after.notices.all_changes(before.notices, (key, was, _) => {
+    (was else return true).reader == user
+      or (may_push_out and after.count_notices(key.1) == max_notices_per_search)
+  })
+}
+
+fn stay_with_searches(before: State, after: State) -> Bool {
+  have_searches = after.notices.all_changes(before.notices, (key, _, now) => {
+    now is none or after.searches.get(key.1)?.reader == now?.reader
+  })
+
+  have_searches and after.searches.all_changes(before.searches, (id, _, now) => {
+    now is not none or after.count_notices(id) == 0
+  })
+}
+
+fn stay_with_bulletins(before: State, after: State) -> Bool {
+  after.notices.all_changes(before.notices, (key, _, _) => is_kept_if_needed(after, key.0))
+    and after.bulletins.all_changes(before.bulletins, (id, _, _) => is_kept_if_needed(after, id))
+}
+
+fn is_kept_if_needed(state: State, bulletin: Str) -> Bool {
+  state.bulletins.has(bulletin) == (state.notices.count_under(bulletin) > 0)
 }
 
 fn guard_limits(after: State, edit tx: Tx) {

@@ -222,3 +222,61 @@ test "a commit can't leave a retired tag in an article or a search" {
   saved_state.run_rules(before, after, edit tx)
   expect (tx.broken_rule is none) == (retags and rewrites)
 }
+
+// Returns whether the rules let this member, who is an owner, make this edit when Bo's search has
+// `count` notices. Their bulletins are numbered from 0.
+fn is_allowed_with_notices(member: Str, count: Int, make_edit: fn(edit State)) -> Bool {
+  var before = example(), tx = saved_state.fake_tx(member, Moment.epoch(), owner_rank)
+  for i in 0..count { add_notice(edit before, "{i}", "bo's", "bo") }
+  var after = copy before
+  make_edit(edit after)
+  saved_state.run_rules(before, after, edit tx)
+  tx.broken_rule is none
+}
+
+test "only a commit leaves a notice, and only for a search's own reader" {
+  (commits, search, reader) = (each(true, false), each("bo's", "unknown"), each("bo", "ann"))
+  is_accepted = is_allowed_with_notices("ann", 0, state => {
+    if commits { record_commit(edit state) }
+    add_notice(edit state, "new", search, reader)
+  })
+
+  expect is_accepted == (commits and search == "bo's" and reader == "bo")
+}
+
+test "neither its reader nor a commit edits a notice or its bulletin" {
+  edits_bulletin = each(false, true)
+  expect not is_allowed_with_notices("bo", 1, state => {
+    record_commit(edit state)
+    if edits_bulletin {
+      edited = Bulletin { at: Moment.epoch() + 1s, causes: [], articles: Map() }
+      state.bulletins.put("0", Frozen.of(edited))
+    } else {
+      state.notices.put(("0", "bo's"), Notice { ..notice_for("bo"), name: "x" })
+    }
+  })
+}
+
+test "only its reader dismisses a notice" {
+  member = each("bo", "ann")
+  expect is_allowed_with_notices(member, 5, state => state.remove_notice(("0", "bo's")))
+    == (member == "bo")
+}
+
+test "a commit pushes a notice out just when its search would have six" {
+  (count, removes) = (each(4, 5), each(false, true))
+  is_accepted = is_allowed_with_notices("ann", count, state => {
+    record_commit(edit state)
+    add_notice(edit state, "new", "bo's", "bo")
+    if removes { state.remove_notice(("0", "bo's")) }
+  })
+
+  expect is_accepted == (removes == (count == 5))
+}
+
+test "a notice doesn't outlast its search or its bulletin, nor a bulletin its notices" {
+  expect is_allowed_with_notices("bo", 2, state => state.remove_search("bo's"))
+  expect not is_allowed_with_notices("bo", 2, state => state.searches.remove("bo's"))
+  expect not is_allowed_with_notices("bo", 2, state => state.bulletins.remove("0"))
+  expect not is_allowed_with_notices("bo", 2, state => state.notices.remove(("0", "bo's")))
+}
