@@ -612,11 +612,12 @@ test "changes in a row do what the model does, and just what their trials showed
       (change, steps) = propose(olive, center, round.actions) else continue
       place_papers(olive, change, center, steps, round.choices)
       affected = json.decode<AffectedPage>(olive.get("{change}/trial/affected").body)
+      as_saved = ann.get("/searches")
       expect commit(olive, change, affected.review).status() == 200
 
       next = center.after(steps, round.choices)
       expect_stored(ann, next)
-      for edit search in searches {
+      for i, edit search in searches {
         before = center.results(search.rule)
         search.rule = expect_rewritten(ann, search, steps, before, next)
         after = next.results(search.rule)
@@ -627,6 +628,8 @@ test "changes in a row do what the model does, and just what their trials showed
         } else {
           expect listed == [(model.without(after, before), model.without(before, after))]
         }
+
+        expect_told(ann, json.parse(as_saved.json_at("items.{i}")), steps, before, after)
       }
 
       center = next
@@ -674,6 +677,28 @@ fn expect_stored(reader: TestClient, center: Center) {
   for i, paper in center.papers {
     expect articles.text_at("items.{i}.title") == paper.title()
     expect texts_at(articles, "items.{i}.tags") == paper.tags
+  }
+}
+
+// `was` is the search as it was shown before the commit, when it found `before`.
+fn expect_told(reader: TestClient, was: json.Doc, steps: [Step], before: [Text], after: [Text]) {
+  (search, old_query) = ("/searches/{was.at("id").text()}", was.at("query").text())
+  (new_query, notices) = (reader.get(search).text_at("query"), reader.get("{search}/notices"))
+  is_changed = new_query != old_query or after != before
+  expect notices.int_at("items.size") == was.at("notices").int() + if is_changed { 1 } else { 0 }
+  if not is_changed { return }
+
+  path = "/notices/{notices.text_at("items.0.id")}"
+  notice = reader.get(path)
+  expect notice.text_at("name") == was.at("name").text()
+  expect notice.text_at("before") == old_query and notice.text_at("after") == new_query
+  expect notice.json_at("because") == model.because(steps, old_query, new_query)
+  for (list, ids) in [
+    ("gained", model.without(after, before)),
+    ("lost", model.without(before, after)),
+  ] {
+    expect notice.int_at(list) == ids.size
+    expect column(reader.get("{path}/{list}"), "id") == ids.join(" ")
   }
 }
 

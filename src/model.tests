@@ -1,5 +1,6 @@
 // A plain version of a change, written from SPEC.md and NOTES.md. It calls none of the service's
 // code.
+import json
 import ./clients
 import ./query { Join }
 import ./samples { Letter, Shape }
@@ -104,6 +105,25 @@ fn Step.targets(self) -> List<Text> {
 pub fn retired_by(steps: [Step]) -> List<Text> {
   steps.flat_map(step => step.sources().filter(tag => not step.targets().has(tag))).sorted()
 }
+
+// The `because` of a search whose query went from `before` to `after`, as JSON.
+pub fn because(steps: [Step], before: Str, after: Str) -> Text {
+  var causes = List<(Text, List<Text>)>()
+  for step in steps {
+    for tag in step.sources() {
+      if step is :merge(_, into) and into == tag { continue }
+      if names(before, tag) or step.targets().any(target => names(after, target)) {
+        causes.push((tag, step.targets().sorted()))
+      }
+    }
+  }
+
+  listed =
+    causes.sorted().map(((tag, into)) => json.object().put("tag", tag).put("into", into).finish())
+  "[{listed.join(",")}]"
+}
+
+fn names(query: Str, tag: Str) -> Bool { query.split_in(ascii_set("() ")).any(word => word == tag) }
 
 fn has_repeats(names: [Text]) -> Bool { Set.of(names).size < names.size }
 
