@@ -1,62 +1,12 @@
 #!/usr/bin/env python3
 """Fills the built server to its limits, commits a change that touches every article and search,
 kills the server, checks what it kept, and shuts a reader out."""
-import http.client
-import json
-import os
 import random
-import subprocess
-import threading
-import time
-from concurrent.futures import ThreadPoolExecutor
 
-ARTICLES, READERS, SEARCHES_EACH = 10_000, 100, 100
-OWNER = {"name": "olive", "password": "olive password"}
-connections = threading.local()
+from harness import ARTICLES, OWNER, READERS, SEARCHES_EACH
+from harness import call, ids, in_parallel, join_readers, names, start, timed
+
 rng = random.Random(1)
-
-
-def start():
-    settings = {"OWNER_NAME": OWNER["name"], "OWNER_PASSWORD": OWNER["password"]}
-    server = subprocess.Popen(
-        [os.environ["PROGRAM"]],
-        env=os.environ | settings,
-        stdout=subprocess.PIPE,
-        stderr=open("server.log", "a"),
-    )
-    assert server.stdout.readline(), "the server didn't start"
-    connections.open = None
-    return server
-
-
-def call(token, method, path, body=None, status=200):
-    if not getattr(connections, "open", None):
-        connections.open = http.client.HTTPConnection("127.0.0.1", int(os.environ["PORT"]), 120)
-    headers = {"content-type": "application/json"}
-    if token:
-        headers["authorization"] = f"Bearer {token}"
-    connections.open.request(method, path, body and json.dumps(body), headers)
-    reply = connections.open.getresponse()
-    text = reply.read()
-    assert reply.status == status, (method, path, reply.status, text[:300])
-    return json.loads(text) if text else None
-
-
-def timed(token, method, path, body=None, status=200):
-    began = time.monotonic()
-    reply = call(token, method, path, body, status)
-    print(f"{time.monotonic() - began:.2f} s  {method} {path}", flush=True)
-    return reply
-
-
-def in_parallel(work, items, threads=16):
-    with ThreadPoolExecutor(threads) as pool:
-        return list(pool.map(work, items))
-
-
-def names(kind, count):
-    return [f"{kind}-{i}-".ljust(40, "x") for i in range(count)]
-
 
 SPLIT, MERGED, RETIRED = names("split", 80), names("merged", 200), names("retired", 200)
 KEPT = SPLIT + MERGED[:4]
@@ -85,8 +35,7 @@ def fill(owner):
     in_parallel(lambda each: call(owner, "PUT", *each, 201), articles)
     call(owner, "PUT", *article(ARTICLES), 409)
 
-    logins = [{"name": f"reader{i}", "password": "a long password"} for i in range(READERS)]
-    readers = in_parallel(lambda login: call(None, "POST", "/join", login)["token"], logins, 2)
+    readers = join_readers()
     searches = [
         (reader, "POST", "/searches", {"name": "n" * 200, "query": longest_query()}, 201)
         for _ in range(SEARCHES_EACH)
@@ -115,12 +64,7 @@ def steps():
 
 
 def results(reader, search):
-    found, cursor = set(), ""
-    while cursor is not None:
-        page = call(reader, "GET", f"/searches/{search}/articles?limit=1000&from={cursor}")
-        found.update(article["id"] for article in page["items"])
-        cursor = page["next"]
-    return found
+    return set(ids(reader, f"/searches/{search}/articles"))
 
 
 server = start()
