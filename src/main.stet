@@ -37,6 +37,10 @@ fn sign_in(request: http.SignInRequest) -> auth.SignIn<Text> {
   members.identify_caller(request, database.members())
 }
 
+// A commit's notices repeat queries that it doesn't rewrite, however long splits have made them.
+// They take less than its trial does, so this is as much as a trial may use.
+const max_change_bytes = review_routes.max_trial_memory
+
 // HOSTS lists the names that the server answers to, and DATA is the folder for its data. OWNER_NAME
 // and OWNER_PASSWORD make the first owner's account.
 fn main() {
@@ -52,7 +56,7 @@ fn main() {
 
   // Check the settings first, since opening the data may upgrade it, and that can't be undone.
   http_config.validate(host)
-  with saved_state.Store = database.open() {
+  with saved_state.Store = database.open(saved_state.Options { max_change_bytes }) {
     members.add_admin_from_env("OWNER_NAME", "OWNER_PASSWORD", database, role: access.owner_rank)
     cores.each(config.core_count(port), _ => {
       http.serve(

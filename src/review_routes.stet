@@ -13,15 +13,21 @@ import ./restructure { try_change }
 import ./state { database }
 import ./trial_pages { TrialPage, page_of_articles, page_of_searches }
 
+pub const max_trial_memory = 1 << 30
+
 pub fn add_routes(edit router: http.Router<Text>) {
-  // A trial copies every article and search. A commit runs one while other writers wait, since
-  // nothing may be edited between checking it and saving it.
-  router.with(http.Options { memory: 1 << 30, cpu: 20s }, group => {
+  // A trial copies every article and search.
+  router.with(http.Options { memory: max_trial_memory, cpu: 20s }, group => {
     group.read("GET /changes/:id/trial", summarize)
     group.read("GET /changes/:id/trial/affected", list_affected)
     group.read("GET /changes/:id/trial/rewritten", list_rewritten)
     group.read("GET /changes/:id/trial/retagged", list_retagged)
     group.read("GET /changes/:id/trial/unplaced", list_unplaced)
+  })
+
+  // A commit runs a trial while other writers wait, since nothing may be edited between checking it
+  // and saving it. It then needs room to make its notices, and to write them.
+  router.with(http.Options { memory: 3 * max_trial_memory, cpu: 30s }, group => {
     group.write("POST /changes/:id/commit", commit)
   })
 }

@@ -70,3 +70,10 @@ def pages(token, path):
 
 def ids(token, path):
     return [item["id"] for page in pages(token, path) for item in page]
+
+
+def commit(owner, steps):
+    """Submits a change, reviews it and commits it."""
+    change = "/changes/" + call(owner, "POST", "/changes", {"steps": steps}, 201)["id"]
+    review = call(owner, "GET", f"{change}/trial")["review"]
+    timed(owner, "POST", f"{change}/commit", {"review": review})

@@ -91,6 +91,10 @@ try:
     server = start()
     after = results(reader, listed["id"])
     assert (sorted(after - before), sorted(before - after)) == (listed["gained"], listed["lost"])
+    [notice] = timed(reader, "GET", f"/searches/{listed['id']}/notices")["items"]
+    assert all(notice[field] == listed[field] for field in ["name", "before", "after", "because"])
+    for field in ["gained", "lost"]:
+        assert ids(reader, f"/notices/{notice['id']}/{field}") == listed[field]
     assert timed(reader, "GET", "/tags")["retired"] == sorted(SPLIT + MERGED + RETIRED)
 
     members = timed(owner, "GET", "/members?limit=1000")["items"]
