@@ -7,8 +7,15 @@ import ./cause { Cause }
 // or lost, by its position in the trial.
 pub data Bulletin { at: Moment, causes: List<Cause>, articles: Map<Int, Text> }
 
+// Whether the article with this id is at one of these positions.
+pub spec fn lists(bulletin: Bulletin, positions: BitSet, id: Str) -> Bool {
+  any at: Int { positions.has(at) and bulletin.articles.get(at) == some(id) }
+}
+
 // The ids of the articles at these positions. They're in order, as a trial's are.
 pub fn Bulletin.ids_at(self, positions: BitSet) -> List<Text> {
+  claim every id: Text { result.has(id) == lists(self, positions, id) }
+
   positions.list().map(at => @articles.get(at) else panic("a bulletin has its notices' articles"))
 }
 

@@ -4,7 +4,7 @@ import json { Json }
 import server/http { Request, Response, SignedIn }
 import server/verbs { Verbs }
 import ./cause { Cause }
-import ./notice { Bulletin, Notice, NoticeKey, id_of, key_of }
+import ./notice { Bulletin, Notice, NoticeKey, id_of, key_of, lists }
 import ./paging { Page, Wanted }
 import ./search_routes { own_search }
 import ./state { database, State }
@@ -20,6 +20,11 @@ pub fn add_routes(edit router: http.Router<Text>) {
 
 // Someone else's notice gets 404, as if it didn't exist.
 fn own_notice(state: State, reader: Str, id: Str) -> (NoticeKey, Notice) {
+  claim succeeds == (key_of(id) is some(asked) and state.notices.row(asked)?.reader == some(reader))
+  claim if succeeds {
+    key_of(id) == some(result.0) and identical(state.notices.row(result.0), some(result.1))
+  }
+
   key = error.found(key_of(id))
   notice = error.found(state.notices.get(key))
   if notice.reader != reader { fail error.not_found() }
@@ -78,6 +83,8 @@ fn list_for_search(
 }
 
 fn notices_of_search(state: State, reader: Str, id: Str, wanted: Wanted) -> Page<NoticeView> {
+  claim succeeds == (state.searches.row(id)?.reader == some(reader))
+
   _ = own_search(state, reader, id)
   rows = state.notices.all_with_key(it => it.search, id)
   page = rows.page(wanted.from, wanted.limit, (key, notice) => view(state, key, notice))
@@ -123,6 +130,15 @@ fn page_of_articles(
   list: ArticleList,
   wanted: Wanted,
 ) -> Page<ArticleName> {
+  claim if succeeds {
+    own_notice(state, reader, id) returns (key, notice)
+      and state.bulletins.row(key.0) is some(bulletin)
+      and every item in result.items {
+        lists(bulletin.value, if list is :gained { notice.gained } else { notice.lost }, item.id)
+          and item.title == state.articles.row(item.id)?.title
+      }
+  }
+
   (key, notice) = own_notice(state, reader, id)
   positions = match list {
     :gained => notice.gained

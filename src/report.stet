@@ -1,7 +1,7 @@
 // What a trial shows to those who review it.
 import json { Json }
 import ./access { Role }
-import ./cause { Cause }
+import ./cause { Cause, bears_on }
 import ./query { holds }
 import ./syntax
 import ./trial { ArticleTrial, Trial }
@@ -41,6 +41,11 @@ pub fn of_search(trial: Trial, position: Size, viewer: Role) -> SearchReport {
         and holds(tried.before.query, article.before.tags)
         and not holds(tried.query, article.tags)
     }
+  }
+
+  claim every cause: Cause {
+    result.because.has(cause)
+      == (trial.causes.all.has(cause) and bears_on(cause, tried.before.query, tried.query))
   }
 
   search = trial.searches[position]

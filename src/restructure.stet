@@ -1,17 +1,21 @@
 // Tries a change on the stored articles and searches, and commits it.
+import bitset { BitSet }
 import error
 import server/store
 import ./article { Article }
 import ./change { Change, Receipt }
-import ./fingerprint { fingerprint }
-import ./notify { notify }
+import ./fingerprint { fingerprint, is_gained_or_lost }
+import ./notice { Bulletin, Notice, lists }
+import ./notify { describes, leaves_notices, needs_notice, notify, tells }
 import ./plan { Placements, Plan, gives, is_target, needs_placing }
-import ./query { holds, same_terms }
+import ./query { Query, holds, same_terms }
 import ./report
 import ./search { Search }
 import ./state { SearchIndexes, State, TagStatus, articles_are_current, searches_are_current }
 import ./steps
-import ./trial { ArticleTrial, Candidate, Trial, unaffected_searches_keep_their_results }
+import ./trial {
+  ArticleTrial, Candidate, SearchTrial, Trial, is_exact, unaffected_searches_keep_their_results,
+}
 
 type Tags = store.Table<Text, TagStatus>
 type Articles = store.Table<Text, Article>
@@ -86,6 +90,16 @@ pub fn commit(edit state: State, id: Str, review: Str, owner: Str, now: Moment, 
       and stores_tags(trial.plan, old state.tags, state.tags)
       and stores_articles(trial, old state.articles, state.articles)
       and stores_searches(trial, old state.searches, state.searches)
+      and leaves_notices(trial, bulletin_id, now, old state, state)
+  }
+
+  // The rule for notices, in terms of what's stored.
+  claim if succeeds {
+    every search_id: Text {
+      is_told(search_id, bulletin_id, old state, state)
+        or (keeps_its_results(search_id, old state, state)
+          and state.searches.row(search_id) == (old state).searches.row(search_id))
+    }
   }
 
   // The rule for readers, in terms of what's stored.
@@ -134,6 +148,7 @@ pub fn commit(edit state: State, id: Str, review: Str, owner: Str, now: Moment, 
   proof articles_stay_current(trial, old state, state)
   proof searches_stay_current(trial, old state, state)
   notify(edit state, trial, bulletin_id, now)
+  proof readers_are_told(trial, bulletin_id, now, old state, state)
   receipt = Receipt { by: owner, at: now, totals: report.totals(trial) }
   _ = state.changes.update(id, change => { change.committed = receipt })
 }
@@ -146,6 +161,34 @@ spec fn keeps_its_results(id: Str, before: State, after: State) -> Bool {
     (before.articles.row(article_id) is some(article) and holds(was.query, article.tags))
       == (after.articles.row(article_id) is some(article) and holds(now.query, article.tags))
   }
+}
+
+// Whether a stored search's reader has a notice under this bulletin, which lists exactly the stored
+// articles that it gained and lost.
+spec fn is_told(id: Str, bulletin_id: Str, before: State, after: State) -> Bool {
+  was = before.searches.row(id) else return false
+  now = after.searches.row(id) else return false
+  notice = after.notices.row((bulletin_id, id)) else return false
+  bulletin = after.bulletins.row(bulletin_id) else return false
+  notice.reader == was.reader and every article_id: Text {
+    is_listed_if_changed(article_id, was.query, now.query, notice, bulletin.value, before, after)
+  }
+}
+
+// Whether a notice lists a stored article as gained just if it was, and likewise as lost.
+spec fn is_listed_if_changed(
+  id: Str,
+  old_query: Query,
+  new_query: Query,
+  notice: Notice,
+  bulletin: Bulletin,
+  before: State,
+  after: State,
+) -> Bool {
+  was_found = before.articles.row(id) is some(article) and holds(old_query, article.tags)
+  is_found = after.articles.row(id) is some(article) and holds(new_query, article.tags)
+  lists(bulletin, notice.gained, id) == (is_found and not was_found)
+    and lists(bulletin, notice.lost, id) == (was_found and not is_found)
 }
 
 // Whether the trial starts from each stored article, in the order of their ids, and from no others.
@@ -285,6 +328,110 @@ proof fn unaffected_stored_searches_keep_their_results(trial: Trial, before: Sta
       if after.articles.row(article.id) is some(saved) {
         same_terms(search.query, saved.tags, article.tags)
       }
+    }
+  }
+}
+
+proof fn readers_are_told(
+  trial: Trial,
+  bulletin_id: Str,
+  now: Moment,
+  before: State,
+  after: State,
+) {
+  require covers_articles(trial, before.articles) and covers_searches(trial, before.searches)
+  require stores_articles(trial, before.articles, after.articles)
+  require stores_searches(trial, before.searches, after.searches)
+  require leaves_notices(trial, bulletin_id, now, before, after)
+  claim every id: Text {
+    is_told(id, bulletin_id, before, after)
+      or (keeps_its_results(id, before, after)
+        and after.searches.row(id) == before.searches.row(id))
+  }
+
+  unaffected_stored_searches_keep_their_results(trial, before, after)
+  prove every search in trial.searches {
+    if needs_notice(search) { is_told(search.id, bulletin_id, before, after) }
+  } by {
+    if after.notices.row((bulletin_id, search.id)) is some(notice)
+        and after.bulletins.row(bulletin_id) is some(bulletin) {
+      lists_what_changed(search, trial, notice, bulletin.value, now, before, after)
+    }
+  }
+
+  prove every search in trial.searches {
+    if not needs_notice(search) {
+      keeps_its_results(search.id, before, after)
+        and after.searches.row(search.id) == before.searches.row(search.id)
+    }
+  }
+
+  prove every id: Text {
+    before.searches.row(id) is none or any search in trial.searches { search.id == id }
+  }
+}
+
+proof fn lists_what_changed(
+  search: SearchTrial,
+  trial: Trial,
+  notice: Notice,
+  bulletin: Bulletin,
+  now: Moment,
+  before: State,
+  after: State,
+) {
+  require any each in trial.searches { identical(each, search) }
+  require tells(notice, search, trial) and describes(bulletin, trial, now)
+  require covers_articles(trial, before.articles)
+  require stores_articles(trial, before.articles, after.articles)
+  claim every id: Text {
+    is_listed_if_changed(id, search.before.query, search.query, notice, bulletin, before, after)
+  }
+
+  prove is_exact(search, trial.articles)
+  prove every at: Int {
+    if search.gained.has(at) or search.lost.has(at) { is_gained_or_lost(at, trial.searches) }
+  }
+
+  lists_by_position(bulletin, notice.gained, trial.articles)
+  lists_by_position(bulletin, notice.lost, trial.articles)
+  prove every article in trial.articles {
+    is_listed_if_changed(
+      article.id, search.before.query, search.query, notice, bulletin, before, after,
+    )
+  } by {
+    if after.articles.row(article.id) is some(saved) {
+      same_terms(search.query, saved.tags, article.tags)
+    }
+  }
+
+  prove every id: Text {
+    if before.articles.row(id) is none {
+      not lists(bulletin, notice.gained, id) and not lists(bulletin, notice.lost, id)
+    } else {
+      any article in trial.articles { article.id == id }
+    }
+  }
+}
+
+proof fn lists_by_position(bulletin: Bulletin, positions: BitSet, articles: [ArticleTrial]) {
+  require every j, later in articles {
+    every i in 0..j { articles[i].id < later.id }
+  }
+
+  require every at: Int {
+    if positions.has(at) {
+      0 <= at < articles.size and bulletin.articles.get(at) == some(articles[at].id)
+    }
+  }
+
+  claim every at, article in articles {
+    lists(bulletin, positions, article.id) == positions.has(at)
+  }
+
+  claim every id: Text {
+    if lists(bulletin, positions, id) {
+      any article in articles { article.id == id }
     }
   }
 }

@@ -117,6 +117,17 @@ pub fn State.remove_change(edit self, id: Str) {
   _ = @placements.remove_range(:under(id))
 }
 
+// Whether each notice and bulletin is either as it was, or gone.
+pub spec fn only_removes_notices(before: State, after: State) -> Bool {
+  every key: NoticeKey {
+    after.notices.row(key) is none or identical(after.notices.row(key), before.notices.row(key))
+  }
+    and every id: Text {
+      after.bulletins.row(id) is none
+        or identical(after.bulletins.row(id), before.bulletins.row(id))
+    }
+}
+
 // A bulletin goes with the last of its notices.
 pub fn State.remove_notice(edit self, key: NoticeKey) {
   @notices.remove(key)
@@ -124,12 +135,15 @@ pub fn State.remove_notice(edit self, key: NoticeKey) {
 }
 
 pub fn State.remove_search(edit self, id: Str) {
+  claim only_removes_notices(old self, self)
+
   @searches.remove(id)
   for key in @notices.all_with_key(it => it.search, id).keys() { @remove_notice(key) }
 }
 
 // The library calls this as the member who has been removed.
 pub fn State.remove_member(edit self, edit tx: Tx, _member_id: Str) {
+  claim only_removes_notices(old self, self)
   claim every id: Text {
     if (old @searches).row(id) is some(search) and search.reader != tx.user_id {
       @searches.row(id) == some(search)
@@ -192,6 +206,12 @@ pub State is saved_state.Stored {
       not is_commit(before, after) or only_retags(before, after),
     )
     proved require kept_titles
+
+    kept_as_made = tx.keeps_rule(
+      "only a commit leaves a notice, and none is edited",
+      stay_as_made(before, after),
+    )
+    proved require kept_as_made
 
     // No route can put a tag that isn't active in an article or a search, or leave one there.
     if not tx.skips_proof {
@@ -287,7 +307,6 @@ fn guard_retirement(before: State, after: State, edit tx: Tx) {
 }
 
 fn guard_notices(before: State, after: State, edit tx: Tx) {
-  tx.guard_rule("only a commit leaves a notice, and none is edited", stay_as_made(before, after))
   tx.guard_rule(
     "only its reader removes a notice, unless it's pushed out",
     are_rightly_removed(before, after, tx.user_id),

@@ -1,7 +1,7 @@
 // Tries a plan on a copy of the articles and searches, and compares each search's results.
 import bitset { BitSet }
 import ./article { Article }
-import ./cause { Causes }
+import ./cause { Causes, are_causes_of }
 import ./index { Index }
 import ./plan { Placements, Plan, gives, is_target, needs_placing }
 import ./query { Query, holds, mentions }
@@ -53,6 +53,7 @@ pub type Trial {
   }
   claim every search in @searches { names_no_other_tag(search, @plan) }
   claim every search in @searches { is_read_as(search, @plan, search.reading) }
+  claim are_causes_of(@causes.all, @plan)
 
 // Whether a search is said to gain and lose just the articles that it does.
 pub spec fn is_exact(search: SearchTrial, articles: [ArticleTrial]) -> Bool {
