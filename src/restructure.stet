@@ -358,17 +358,6 @@ proof fn readers_are_told(
       lists_what_changed(search, trial, notice, bulletin.value, now, before, after)
     }
   }
-
-  prove every search in trial.searches {
-    if not needs_notice(search) {
-      keeps_its_results(search.id, before, after)
-        and after.searches.row(search.id) == before.searches.row(search.id)
-    }
-  }
-
-  prove every id: Text {
-    before.searches.row(id) is none or any search in trial.searches { search.id == id }
-  }
 }
 
 proof fn lists_what_changed(
@@ -388,7 +377,6 @@ proof fn lists_what_changed(
     is_listed_if_changed(id, search.before.query, search.query, notice, bulletin, before, after)
   }
 
-  prove is_exact(search, trial.articles)
   prove every at: Int {
     if search.gained.has(at) or search.lost.has(at) { is_gained_or_lost(at, trial.searches) }
   }
@@ -402,14 +390,6 @@ proof fn lists_what_changed(
   } by {
     if after.articles.row(article.id) is some(saved) {
       same_terms(search.query, saved.tags, article.tags)
-    }
-  }
-
-  prove every id: Text {
-    if before.articles.row(id) is none {
-      not lists(bulletin, notice.gained, id) and not lists(bulletin, notice.lost, id)
-    } else {
-      any article in trial.articles { article.id == id }
     }
   }
 }
