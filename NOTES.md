@@ -41,6 +41,8 @@ The owner has settled these:
   and lost nothing, or else the oldest. They're all deleted with the search.
 - Someone else's notice gets the same 404 as an unknown id, even for an owner. Dismissing one
   changes no search and voids no review.
+- A page of a trial's searches ends early once it has 100,000 gains and losses, or as many entries
+  of `because`.
 
 The rest:
 - A change's steps all happen at once. A tag is merged, split or retired by one step at most, and
