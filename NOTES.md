@@ -1,7 +1,11 @@
 # Notes
 
 ## Open questions
-There are none.
+Should a new title void a review when it moves its article across a split? The ticket on titles and
+names says that no new title does. But a condition such as `title:refund` reads the title, so the
+commit would then give the article tags that the owner never saw, or none of the split's. Rules 3
+and 4 forbid that. So for now a new title voids the review if it changes the tags that the article
+would get, or whether it's unplaced. Placing the article in its old halves restores the review.
 
 ## Rules that must always hold
 1. My saved search returns exactly the same articles after a change, or else the owner was shown it,
@@ -21,6 +25,9 @@ There are none.
 11. Nobody else sees or dismisses my notices.
 12. My notice stays as it was made, until I dismiss it, its search is deleted, or the limit of five
     pushes it out.
+13. A commit keeps every title and search name as it was last saved, and never puts back the one
+    that was reviewed.
+14. My notice has the name that my search had at the commit.
 
 ## Other rules
 The owner has settled these:
@@ -43,6 +50,8 @@ The owner has settled these:
   changes no search and voids no review.
 - A page of a trial's searches ends early once it has 100,000 gains and losses, or as many entries
   of `because`.
+- A review stays valid when an article is saved with a new title and the same tags (but see the open
+  question), or a search with a new name and the same query. A trial shows the present ones.
 
 The rest:
 - A change's steps all happen at once. A tag is merged, split or retired by one step at most, and
@@ -61,10 +70,10 @@ The rest:
 - Until an article is placed, the trial shows it with neither half.
 - A placement overrules the conditions. It lasts until its article or change is deleted, or a
   revision renames or swaps the split's halves.
-- A review is void once any of these is different: a tag's successors; an article that's retagged,
-  gained or lost; or the name or query of a search that's affected, or that reads a retired tag as
-  on every article. Other edits leave it valid, even new conditions that give every article the same
-  tags.
+- A review is void once any of these is different: a tag's successors; which articles are retagged,
+  gained or lost, their tags before or after, or whether they're unplaced; or which searches are
+  affected or read a retired tag as on every article, or their queries before or after. Other edits
+  leave it valid, even new conditions that treat every article as the old ones did.
 - A commit changes only the tags of articles, and the queries and notices of searches.
 - Several changes may be open. One that names a tag which has since been retired has to be revised.
 - Any librarian may revise any open change. Its author stays whoever submitted it.
