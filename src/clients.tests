@@ -45,8 +45,8 @@ pub fn put_article(staff: TestClient, id: Str, title: Str, tags: Str) -> Reply {
   staff.put("/articles/{id}", body.finish())
 }
 
-pub fn search_body(query: Str) -> Text {
-  json.object().put("name", "My search").put("query", query).finish()
+pub fn search_body(query: Str, name: Str = "My search") -> Text {
+  json.object().put("name", name).put("query", query).finish()
 }
 
 // Returns the new search's id.

@@ -1,12 +1,12 @@
 // What an owner accepts by committing a trial, and the hash that stands for it. Other articles and
-// searches may be edited during a review without voiding it.
+// searches may be edited during a review without voiding it. So may a title, which counts only
+// through what a split's conditions make of it.
 import bitset { BitSet }
 import codec
 import json { Json }
 import sha256 { sha256, sha256_of }
 import ./plan { successors }
 import ./query { Query, holds, same_terms }
-import ./report { ArticleReport }
 import ./rewrite { strict }
 import ./trial { ArticleTrial, SearchTrial, Trial, is_exact, is_read_as }
 
@@ -52,7 +52,7 @@ spec fn is_repeated(reviewed: Trial, later: Trial) -> Bool {
 }
 
 spec fn is_same_article(a: ArticleTrial, b: ArticleTrial) -> Bool {
-  a.id == b.id and a.before == b.before and a.tags == b.tags
+  a.id == b.id and a.before.tags == b.before.tags and a.tags == b.tags
 }
 
 spec fn is_same_search(a: SearchTrial, b: SearchTrial) -> Bool {
@@ -77,6 +77,7 @@ spec fn has_same_effect(search: SearchTrial, a: Trial, twin: SearchTrial, b: Tri
 
 data TagOutcome { name: Text, successors: List<Text> }
 data SearchOutcome { id: Text, name: Text, before: Query, after: Query }
+data ArticleOutcome { id: Text, before: List<Text>, after: List<Text>, unplaced: List<Text> }
 
 // A search is read loosely because of articles that the outcome may not have, so it's listed too.
 fn is_in_outcome(search: SearchTrial) -> Bool { search.is_affected() or search.reading != strict }
@@ -86,7 +87,7 @@ fn is_in_outcome(search: SearchTrial) -> Bool { search.is_affected() or search.r
 data Outcome is Json {
   tags: List<TagOutcome>,
   searches: List<SearchOutcome>,
-  articles: List<ArticleReport>,
+  articles: List<ArticleOutcome>,
 }
 
 fn hashed(trial: Trial) -> Text {
@@ -157,8 +158,8 @@ fn search_outcomes(trial: Trial) -> List<SearchOutcome> {
   listed
 }
 
-spec fn describes_article(item: ArticleReport, article: ArticleTrial) -> Bool {
-  item.id == article.id and item.title == article.before.title and every tag: Text {
+spec fn describes_article(item: ArticleOutcome, article: ArticleTrial) -> Bool {
+  item.id == article.id and every tag: Text {
     item.before.has(tag) == article.before.tags.has(tag)
       and item.after.has(tag) == article.tags.has(tag)
   }
@@ -168,7 +169,7 @@ pub spec fn is_gained_or_lost(at: Int, searches: [SearchTrial]) -> Bool {
   any search in searches { search.gained.has(at) or search.lost.has(at) }
 }
 
-spec fn lists_articles(listed: [ArticleReport], trial: Trial) -> Bool {
+spec fn lists_articles(listed: [ArticleOutcome], trial: Trial) -> Bool {
   every at, article in trial.articles {
     if article.is_retagged() or is_gained_or_lost(at, trial.searches) {
       any item in listed { describes_article(item, article) }
@@ -191,13 +192,19 @@ pub fn gained_or_lost(searches: [SearchTrial]) -> BitSet {
   involved
 }
 
-fn article_outcomes(trial: Trial) -> List<ArticleReport> {
+fn article_outcomes(trial: Trial) -> List<ArticleOutcome> {
   claim lists_articles(result, trial)
 
   involved = gained_or_lost(trial.searches)
-  var listed = List<ArticleReport>()
+  var listed = List<ArticleOutcome>()
   for at, article in trial.articles {
-    if article.is_retagged() or involved.has(at) { listed.push(report.of_article(article)) }
+    if not (article.is_retagged() or involved.has(at)) { continue }
+    listed.push(ArticleOutcome {
+      id: article.id,
+      before: article.before.tags.keys().sorted(),
+      after: article.tags.keys().sorted(),
+      unplaced: article.unplaced.sorted(),
+    })
   }
 
   listed

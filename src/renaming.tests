@@ -1,0 +1,128 @@
+// These tests run the real server, and edit titles and names between a review and its commit.
+import server/scenarios { Reply, TestClient }
+import ./clients {
+  add_tags, column, commit, log_in_as_owner, merge, owner_settings, place, put_article, retire,
+  review, search_body, sign_up, split, submit,
+}
+import ./main
+
+with scenarios
+
+fn with_server(scenario: fn()) { scenarios.run(main.main, settings: owner_settings, scenario) }
+
+// `searches` are the paths of the reader's searches, which are all named "Mine".
+data Example { olive: TestClient, reader: TestClient, searches: List<Text> }
+
+fn set_up_example(queries: [Str] = ["faq", "old"]) -> Example {
+  (olive, reader) = (log_in_as_owner(), sign_up("reader1"))
+  add_tags(olive, "billing faq questions old payments")
+  _ = put_article(olive, "a", "Getting a refund", "billing faq")
+  _ = put_article(olive, "b", "Sales tax", "billing questions")
+  _ = put_article(olive, "c", "Fax us", "old")
+  _ = put_article(olive, "d", "Paying", "payments")
+  searches = queries.map(query => {
+    "/searches/{reader.post("/searches", search_body(query, "Mine")).text_at("id")}"
+  })
+
+  Example { olive, reader, searches }
+}
+
+// The search for "faq" gains b, and the one for "old" loses c.
+fn submit_tidying(staff: TestClient) -> Text {
+  submit(staff, [merge("questions", "faq"), retire("old")])
+}
+
+// Article b matches neither side, so it's placed.
+fn submit_split(staff: TestClient) -> Text {
+  change = submit(staff, [split("billing", "refunds", "title:refund", "invoices", "title:invoice")])
+  expect place(staff, change, "b", "billing", "invoices").status() == 204
+  change
+}
+
+fn expect_still_reviewed(staff: TestClient, change: Str, reviewed: Str) {
+  for list in ["", "/affected", "/rewritten", "/retagged", "/unplaced"] {
+    expect staff.get("{change}/trial{list}").text_at("review") == reviewed
+  }
+}
+
+fn is_stale(reply: Reply) -> Bool {
+  reply.status() == 409 and reply.text_at("error") == "stale_review"
+}
+
+test "a review outlasts new titles, which the trial shows and the commit keeps" {
+  with_server(() => {
+    Example { olive, reader, searches } = set_up_example()
+    change = submit_tidying(olive)
+    reviewed = review(olive, change)
+    expect put_article(olive, "b", "VAT", "questions billing").status() == 200
+    expect put_article(olive, "c", "Send us a fax", "old").status() == 200
+    expect_still_reviewed(olive, change, reviewed)
+    expect column(olive.get("{change}/trial/retagged"), "title") == "VAT Send us a fax"
+
+    expect commit(olive, change, reviewed).status() == 200
+    expect reader.get("/articles/b").body == `{"id":"b","title":"VAT","tags":["billing","faq"]}`
+    notice = reader.get("{searches[0]}/notices").text_at("items.0.id")
+    expect reader.get("/notices/{notice}/gained").json_at("items") == `[{"id":"b","title":"VAT"}]`
+  })
+}
+
+test "a review outlasts a new title for an article that's gained without being retagged" {
+  with_server(() => {
+    Example { olive, .. } = set_up_example()
+    change = submit(olive, [merge("faq", "payments")])
+    affected = olive.get("{change}/trial/affected")
+    expect affected.json_at("items.0.gained") == `["d"]`
+    expect put_article(olive, "d", "Paying by card", "payments").status() == 200
+    expect commit(olive, change, affected.text_at("review")).status() == 200
+    expect olive.get("/articles/d").text_at("title") == "Paying by card"
+  })
+}
+
+test "a review of a split outlasts new titles that leave each article in its half" {
+  with_server(() => {
+    Example { olive, .. } = set_up_example()
+    change = submit_split(olive)
+    reviewed = review(olive, change)
+    expect put_article(olive, "a", "Getting a refund quickly", "billing faq").status() == 200
+
+    // This now matches the other side, but its placement overrules that.
+    expect put_article(olive, "b", "Tax on a refund", "billing questions").status() == 200
+    expect commit(olive, change, reviewed).status() == 200
+    expect olive.get("/articles/a").body
+      == `{"id":"a","title":"Getting a refund quickly","tags":["faq","refunds"]}`
+    expect olive.get("/articles/b").json_at("tags") == `["invoices","questions"]`
+  })
+}
+
+test "a new title that moves an article across a split voids the review, until it's put back" {
+  (title, refusal) = each(
+    ("Getting an invoice", "stale_review"),
+    ("Getting a refund or an invoice", "stale_review"),
+    ("Getting your money back", "unplaced_articles"),
+  )
+
+  with_server(() => {
+    Example { olive, .. } = set_up_example()
+    change = submit_split(olive)
+    reviewed = review(olive, change)
+    expect put_article(olive, "a", title, "billing faq").status() == 200
+    expect review(olive, change) != reviewed
+    refused = commit(olive, change, reviewed)
+    expect refused.status() == 409 and refused.text_at("error") == refusal
+
+    expect place(olive, change, "a", "billing", "refunds").status() == 204
+    expect commit(olive, change, reviewed).status() == 200
+    article = olive.get("/articles/a")
+    expect article.text_at("title") == title and article.json_at("tags") == `["faq","refunds"]`
+  })
+}
+
+test "new tags void a review, though a new title is sent with them" {
+  with_server(() => {
+    Example { olive, .. } = set_up_example()
+    change = submit_tidying(olive)
+    reviewed = review(olive, change)
+    expect put_article(olive, "b", "VAT", "questions").status() == 200
+    expect is_stale(commit(olive, change, reviewed))
+  })
+}
