@@ -1,6 +1,6 @@
 // What an owner accepts by committing a trial, and the hash that stands for it. Other articles and
-// searches may be edited during a review without voiding it. So may a title, which counts only
-// through what a split's conditions make of it.
+// searches may be edited during a review without voiding it. So may any search's name, and any
+// title, which counts only through what a split's conditions make of it.
 import bitset { BitSet }
 import codec
 import json { Json }
@@ -56,10 +56,7 @@ spec fn is_same_article(a: ArticleTrial, b: ArticleTrial) -> Bool {
 }
 
 spec fn is_same_search(a: SearchTrial, b: SearchTrial) -> Bool {
-  a.id == b.id
-    and a.before.name == b.before.name
-    and a.before.query == b.before.query
-    and a.query == b.query
+  a.id == b.id and a.before.query == b.before.query and a.query == b.query
 }
 
 // Whether each article that a search gains in `a` is gained by its twin in `b`, and likewise lost.
@@ -76,7 +73,7 @@ spec fn has_same_effect(search: SearchTrial, a: Trial, twin: SearchTrial, b: Tri
 }
 
 data TagOutcome { name: Text, successors: List<Text> }
-data SearchOutcome { id: Text, name: Text, before: Query, after: Query }
+data SearchOutcome { id: Text, before: Query, after: Query }
 data ArticleOutcome { id: Text, before: List<Text>, after: List<Text>, unplaced: List<Text> }
 
 // A search is read loosely because of articles that the outcome may not have, so it's listed too.
@@ -126,10 +123,7 @@ fn tag_outcomes(trial: Trial) -> List<TagOutcome> {
 }
 
 spec fn describes_search(item: SearchOutcome, search: SearchTrial) -> Bool {
-  item.id == search.id
-    and item.name == search.before.name
-    and item.before == search.before.query
-    and item.after == search.query
+  item.id == search.id and item.before == search.before.query and item.after == search.query
 }
 
 spec fn lists_searches(listed: [SearchOutcome], trial: Trial) -> Bool {
@@ -147,12 +141,7 @@ fn search_outcomes(trial: Trial) -> List<SearchOutcome> {
   var listed = List<SearchOutcome>()
   for search in trial.searches {
     if not is_in_outcome(search) { continue }
-    listed.push(SearchOutcome {
-      id: search.id,
-      name: search.before.name,
-      before: search.before.query,
-      after: search.query,
-    })
+    listed.push(SearchOutcome { id: search.id, before: search.before.query, after: search.query })
   }
 
   listed

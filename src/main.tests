@@ -419,7 +419,7 @@ test "a review is void once its outcome changes, and not before" {
     }
 
     reply = commit(olive, change, reviewed)
-    if made is :harmless {
+    if made is :renamed_search | :harmless {
       expect reply.status() == 200
     } else {
       expect reply.text_at("error") == "stale_review"

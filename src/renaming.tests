@@ -1,5 +1,5 @@
 // These tests run the real server, and edit titles and names between a review and its commit.
-import server/scenarios { Reply, TestClient }
+import server/scenarios { TestClient, kill, start }
 import ./clients {
   add_tags, column, commit, log_in_as_owner, merge, owner_settings, place, put_article, retire,
   review, search_body, sign_up, split, submit,
@@ -43,10 +43,6 @@ fn expect_still_reviewed(staff: TestClient, change: Str, reviewed: Str) {
   for list in ["", "/affected", "/rewritten", "/retagged", "/unplaced"] {
     expect staff.get("{change}/trial{list}").text_at("review") == reviewed
   }
-}
-
-fn is_stale(reply: Reply) -> Bool {
-  reply.status() == 409 and reply.text_at("error") == "stale_review"
 }
 
 test "a review outlasts new titles, which the trial shows and the commit keeps" {
@@ -117,12 +113,54 @@ test "a new title that moves an article across a split voids the review, until i
   })
 }
 
-test "new tags void a review, though a new title is sent with them" {
+test "a review outlasts a search's new name and a restart, and the notice has that name" {
   with_server(() => {
-    Example { olive, .. } = set_up_example()
+    Example { olive, reader, searches } = set_up_example()
     change = submit_tidying(olive)
     reviewed = review(olive, change)
-    expect put_article(olive, "b", "VAT", "questions").status() == 200
-    expect is_stale(commit(olive, change, reviewed))
+    expect reader.put(searches[0], search_body("faq", "Common questions")).status() == 200
+    kill()
+    start([])
+    expect_still_reviewed(olive, change, reviewed)
+    expect column(olive.get("{change}/trial/affected"), "name") == "Common questions Mine"
+
+    expect commit(olive, change, reviewed).status() == 200
+    expect reader.get(searches[0]).text_at("name") == "Common questions"
+    expect column(reader.get("{searches[0]}/notices"), "name") == "Common questions"
+  })
+}
+
+test "a review outlasts a new name for a search that reads retired tags as on every article" {
+  query = "billing and (faq or questions)"
+  with_server(() => {
+    Example { olive, reader, searches } = set_up_example([query])
+    change = submit(olive, [retire("faq"), retire("questions")])
+    reviewed = review(olive, change)
+    expect olive.get("{change}/trial/affected").json_at("items") == "[]"
+    expect reader.put(searches[0], search_body(query, "Money")).status() == 200
+    expect column(olive.get("{change}/trial/rewritten"), "name") == "Money"
+
+    expect commit(olive, change, reviewed).status() == 200
+    search = reader.get(searches[0])
+    expect search.text_at("name") == "Money" and search.text_at("query") == "billing"
+    notices = reader.get("/notices")
+    expect column(notices, "name") == "Money"
+    expect notices.int_at("items.0.gained") == 0 and notices.int_at("items.0.lost") == 0
+  })
+}
+
+test "new tags or a new query void a review, though a new title or name is sent with them" {
+  with_server(() => {
+    Example { olive, reader, searches } = set_up_example()
+    change = submit_tidying(olive)
+    reviewed = review(olive, change)
+    edited = match each("article", "search") {
+      "article" => put_article(olive, "b", "VAT", "questions")
+      else => reader.put(searches[0], search_body("faq and billing", "Money"))
+    }
+
+    expect edited.status() == 200
+    refused = commit(olive, change, reviewed)
+    expect refused.status() == 409 and refused.text_at("error") == "stale_review"
   })
 }
