@@ -10,7 +10,7 @@ import ./clients {
   column, results, save_search, search_body, put_article, log_in, log_in_as_owner, owner_settings,
   role_path, sign_up, ask_to_join, set_joining, member_id, commit_steps,
 }
-import ./model { Action, Center, Choice, Draft, Rule, Step }
+import ./model { Action, Center, Choice, Draft, Rule, Step, Word }
 import ./report { SearchReport }
 import ./samples { Shape }
 
@@ -595,13 +595,7 @@ test "changes in a row do what the model does, and just what their trials showed
   set_time_limit(120s)
   with_server(() => {
     (olive, ann) = (log_in_as_owner(), sign_up("ann"))
-    papers = drafts.map(draft => draft.paper())
-    var center = Center { active: ["a", "b", "c", "d", "e"], retired: [], papers }
-    add_tags(olive, center.active.join(" "))
-    for i, paper in center.papers {
-      _ = put_article(olive, "{i}", paper.title(), paper.tags.join(" "))
-    }
-
+    var center = set_up_center(olive, drafts)
     var searches = List.filled_by(shapes.size, i => {
       (name, rule) = ("Search {i}", model.search_of(shapes[i]))
       body = json.object().put("name", name).put("query", model.spelled(rule)).finish()
@@ -635,6 +629,60 @@ test "changes in a row do what the model does, and just what their trials showed
       center = next
     }
   })
+}
+
+test "a review outlasts any new names, and any new titles that move no article across a split" (
+  drafts: [Draft; 6],
+  shapes: [Shape; 3],
+  round: Round,
+  sides: (Word, Word),
+  titles: [List<Word>; 6],
+) {
+  set_time_limit(120s)
+  with_server(() => {
+    (olive, ann) = (log_in_as_owner(), sign_up("ann"))
+    center = set_up_center(olive, drafts)
+    queries = shapes.map(shape => model.spelled(model.search_of(shape)))
+    searches = queries.map(query => save_search(ann, query))
+
+    // Few generated steps read a title, so the first one always does.
+    by_title = Action.split(:a, :x, :word(sides.0), :y, :word(sides.1))
+    (change, steps) =
+      propose(olive, center, [by_title] + copy round.actions[..]) else panic("that split is valid")
+    place_papers(olive, change, center, steps, round.choices)
+    reviewed = review(olive, change)
+
+    for i, search in searches {
+      expect ann.put("/searches/{search}", search_body(queries[i], "New")).status() == 200
+    }
+
+    var next = center.after(steps, round.choices)
+    for i, paper in center.papers {
+      retitled = Draft { ..drafts[i], words: titles[i] }.paper()
+      expect put_article(olive, "{i}", retitled.title(), paper.tags.join(" ")).status() == 200
+      if model.objection_to_title(steps, paper, round.choices[i], retitled.words) is some(code) {
+        expect commit(olive, change, reviewed).text_at("error") == code
+        _ = put_article(olive, "{i}", paper.title(), paper.tags.join(" "))
+      } else {
+        next.papers[i].words = retitled.words
+      }
+
+      expect review(olive, change) == reviewed
+    }
+
+    expect commit(olive, change, reviewed).status() == 200
+    expect_stored(ann, next)
+    expect column(ann.get("/searches"), "name") == "New New New"
+    expect column(ann.get("/notices"), "name").words().all(name => name == "New")
+  })
+}
+
+fn set_up_center(staff: TestClient, drafts: [Draft]) -> Center {
+  papers = drafts.map(draft => draft.paper())
+  center = Center { active: ["a", "b", "c", "d", "e"], retired: [], papers }
+  add_tags(staff, center.active.join(" "))
+  for i, paper in papers { _ = put_article(staff, "{i}", paper.title(), paper.tags.join(" ")) }
+  center
 }
 
 // Builds a change a step at a time, and leaves out each step that's rightly refused.

@@ -158,6 +158,26 @@ pub fn retag(steps: [Step], paper: Paper, choice: Choice) -> Retagging {
   Retagging { tags: tags.keys().sorted(), placings }
 }
 
+// Why a commit would be refused, if the article got this title once it had been placed and
+// reviewed.
+pub fn objection_to_title(steps: [Step], paper: Paper, choice: Choice, words: [Word]) -> Text? {
+  reviewed = retag(steps, paper, choice)
+  as_placed = steps.map<Step>(step => {
+    :split(tag, first, _, second, _) = step else return step
+    placing = reviewed.placings.first_where(each => each.tag == tag) else return step
+    halves = placing.halves
+    :split(tag, first, constant(names(halves, first)), second, constant(names(halves, second)))
+  })
+
+  retitled = retag(as_placed, Paper { ..paper, words }, choice)
+  if retitled.placings.any(placing => placing.is_needed) { return "unplaced_articles" }
+  if retitled.tags != reviewed.tags { "stale_review" } else { none }
+}
+
+fn constant(value: Bool) -> Rule {
+  :group(if value { :all_of } else { :any_of }, [])
+}
+
 // A tag that's retired outright is read as on every article if it's `loose`, and else as on none.
 fn rewritten(steps: [Step], rule: Rule, loose: [Text]) -> Rule {
   match rule {

@@ -1,4 +1,5 @@
 // These tests run the real server, and edit titles and names between a review and its commit.
+import tasks
 import server/scenarios { TestClient, kill, start }
 import ./clients {
   add_tags, column, commit, log_in_as_owner, merge, owner_settings, place, put_article, retire,
@@ -162,5 +163,32 @@ test "new tags or a new query void a review, though a new title or name is sent 
     expect edited.status() == 200
     refused = commit(olive, change, reviewed)
     expect refused.status() == 409 and refused.text_at("error") == "stale_review"
+  })
+}
+
+test "a title and a name that race a commit neither stop it nor are undone by it" {
+  with_server(() => {
+    Example { olive, reader, searches } = set_up_example()
+    change = submit_tidying(olive)
+    reviewed = review(olive, change)
+    replies = simulate(only: [], () => tasks.map_index(3, i => match i {
+      0 => commit(olive, change, reviewed)
+      1 => put_article(olive, "b", "VAT", "billing questions")
+      else => reader.put(searches[0], search_body("faq", "Money"))
+    }))
+
+    expect replies[0].status() == 200 and replies[2].status() == 200
+
+    // After the commit, the article's old tags are refused.
+    is_retitled = replies[1].status() == 200
+    expect is_retitled or replies[1].text_at("error") == "retired_tag"
+    article = reader.get("/articles/b")
+    expect article.text_at("title") == if is_retitled { "VAT" } else { "Sales tax" }
+    expect article.json_at("tags") == `["billing","faq"]`
+
+    was_renamed_first = replies[2].int_at("notices") == 0
+    expect reader.get(searches[0]).text_at("name") == "Money"
+    expect column(reader.get("{searches[0]}/notices"), "name")
+      == if was_renamed_first { "Money" } else { "Mine" }
   })
 }
