@@ -681,7 +681,10 @@ fn set_up_center(staff: TestClient, drafts: [Draft]) -> Center {
   papers = drafts.map(draft => draft.paper())
   center = Center { active: ["a", "b", "c", "d", "e"], retired: [], papers }
   add_tags(staff, center.active.join(" "))
-  for i, paper in papers { _ = put_article(staff, "{i}", paper.title(), paper.tags.join(" ")) }
+  for i, paper in papers {
+    _ = put_article(staff, "{i}", paper.title(), paper.tags.join(" "))
+  }
+
   center
 }
 
@@ -1036,24 +1039,31 @@ fn with_articles(scenario: fn()) {
 }
 
 // The search gains "pay" and loses "stay". Its tags are new, and are retired at once, so the commit
-// changes nobody else's.
-fn leave_notice(owner: TestClient, reader: TestClient, name: Str) {
+// changes nobody else's. Returns a tag that the commit adds, which is only this customer's.
+fn leave_notice(owner: TestClient, reader: TestClient, name: Str) -> Text {
   number = access_test.names.find_where(each => each == name) else panic("that's no customer")
-  (merged, gone) = ("merged{number}", "gone{number}")
-  add_tags(owner, "{merged} {gone}")
+  (halved, gone, kept) = ("halved{number}", "gone{number}", "kept{number}")
+  add_tags(owner, "{halved} {gone}")
   _ = put_article(owner, "stay", "Staying", "d {gone}")
-  body = json.object().put("name", name).put("query", "{merged} or {gone}").finish()
+  body = json.object().put("name", name).put("query", "{halved} or {gone}").finish()
   for _ in 0..2 { _ = reader.post("/searches", body) }
-  commit_steps(owner, [merge(merged, "a"), retire(gone)])
+  commit_steps(owner, [split(halved, "a", "true", kept, "true"), retire(gone)])
   _ = reader.delete("/notices/{reader.get("/notices").text_at("items.1.id")}")
+  kept
 }
 
 // A customer is one reader. The tests below find each route by themselves.
 fn set_up_customer(name: Str) -> Customer {
   (reader, spare, olive) = (sign_up(name), log_in(name), log_in_as_owner())
   _ = olive.put(role_path(name), `{"role":"reader"}`)
-  leave_notice(olive, reader, name)
+
+  // The access test makes up its own merges from the tags that are merged here, so none of those is
+  // retired. It only finds a pair that works if shared tags come first, and then one of the
+  // customer's by itself. If that stops, it notes that no request worked with two `from`.
   open_change(olive)
+  own_tag = leave_notice(olive, reader, name)
+  _ = submit(olive, [merge(own_tag, "b")])
+
   body = json.object().put("name", name).put("query", "a or not b").finish()
   _ = reader.put("/searches/{reader.post("/searches", body).text_at("id")}", body)
   Customer {
@@ -1067,6 +1077,23 @@ fn set_up_customer(name: Str) -> Customer {
 test "each route keeps readers apart" {
   set_time_limit(5m)
   access_test.run(with_articles, set_up_customer, [:shared("/tags"), :shared("/articles/*")])
+}
+
+// The test above can't make up a change whose second step is a split, and notes that.
+test "only staff submit or revise a change that merges two tags and then splits one" {
+  with_articles(() => {
+    (olive, ann) = (log_in_as_owner(), sign_up("ann"))
+    change = submit(olive, [retire("e")])
+    body = change_body([merge("a c", "b"), split("d", "x", "a", "y", "b")])
+    before = olive.get("/changes").body
+    for (caller, status) in [(ann, 403), (anonymous(), 401)] {
+      expect caller.post("/changes", body).status() == status
+      expect caller.put(change, body).status() == status
+    }
+
+    expect olive.get("/changes").body == before
+    expect olive.post("/changes", body).status() == 201 and olive.put(change, body).status() == 200
+  })
 }
 
 // This sends thousands of generated requests, and fails if one breaks a rule in state.stet, causes
