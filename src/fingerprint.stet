@@ -187,16 +187,21 @@ fn article_outcomes(trial: Trial) -> List<ArticleOutcome> {
   involved = gained_or_lost(trial.searches)
   var listed = List<ArticleOutcome>()
   for at, article in trial.articles {
-    if not (article.is_retagged() or involved.has(at)) { continue }
-    listed.push(ArticleOutcome {
-      id: article.id,
-      before: article.before.tags.keys().sorted(),
-      after: article.tags.keys().sorted(),
-      unplaced: article.unplaced.sorted(),
-    })
+    if article.is_retagged() or involved.has(at) { listed.push(article_outcome(article)) }
   }
 
   listed
+}
+
+fn article_outcome(article: ArticleTrial) -> ArticleOutcome {
+  claim describes_article(result, article)
+
+  ArticleOutcome {
+    id: article.id,
+    before: article.before.tags.keys().sorted(),
+    after: article.tags.keys().sorted(),
+    unplaced: article.unplaced.sorted(),
+  }
 }
 
 proof fn outcome_is_complete(a: Trial, b: Trial, of_a: Outcome, of_b: Outcome) {

@@ -110,6 +110,18 @@ pub fn commit(edit state: State, id: Str, review: Str, owner: Str, now: Moment, 
     }
   }
 
+  // Titles and names may have changed since the review, and stay as they were last saved.
+  claim every key: Text {
+    state.articles.row(key)?.title == (old state).articles.row(key)?.title
+      and state.searches.row(key)?.name == (old state).searches.row(key)?.name
+  }
+
+  // No tag is forgotten, or brought back.
+  claim every tag: Text {
+    state.tags.row(tag) == (old state).tags.row(tag)
+      or ((old state).tags.row(tag) is not some(:retired) and state.tags.row(tag) is not none)
+  }
+
   claim if articles_are_current(old state) { articles_are_current(state) }
   claim if searches_are_current(old state) { searches_are_current(state) }
 
@@ -163,14 +175,14 @@ spec fn keeps_its_results(id: Str, before: State, after: State) -> Bool {
   }
 }
 
-// Whether a stored search's reader has a notice under this bulletin, which lists exactly the stored
-// articles that it gained and lost.
+// Whether a stored search's reader has a notice under this bulletin, which has its stored name and
+// lists exactly the stored articles that it gained and lost.
 spec fn is_told(id: Str, bulletin_id: Str, before: State, after: State) -> Bool {
   was = before.searches.row(id) else return false
   now = after.searches.row(id) else return false
   notice = after.notices.row((bulletin_id, id)) else return false
   bulletin = after.bulletins.row(bulletin_id) else return false
-  notice.reader == was.reader and every article_id: Text {
+  notice.reader == was.reader and notice.name == was.name and every article_id: Text {
     is_listed_if_changed(article_id, was.query, now.query, notice, bulletin.value, before, after)
   }
 }
