@@ -1,16 +1,17 @@
 #!/usr/bin/env python3
-"""Fills the built server to its limits, commits a change that touches every article and search,
-kills the server, checks what it kept, and shuts a reader out."""
+"""Fills the built server to its limits, reviews a change that touches every article and search,
+renames them all, commits it, kills the server, checks what it kept, and shuts a reader out."""
 import random
 
 from harness import ARTICLES, OWNER, READERS, SEARCHES_EACH
-from harness import call, ids, in_parallel, join_readers, names, start, timed
+from harness import call, ids, in_parallel, join_readers, names, pages, start, timed
 
 rng = random.Random(1)
 
 SPLIT, MERGED, RETIRED = names("split", 80), names("merged", 200), names("retired", 200)
 KEPT = SPLIT + MERGED[:4]
 USED = KEPT + RETIRED[:4]
+NEW_TITLE, NEW_NAME = "new " * 75, "m" * 200
 
 
 def longest_query():
@@ -43,7 +44,23 @@ def fill(owner):
     ]
     in_parallel(lambda each: call(*each), searches)
     call(owner, "POST", "/searches", {"name": "one too many", "query": "true"}, 409)
-    return readers[0]
+    return readers
+
+
+def rename_all(owner, readers):
+    """Gives each article a new title, and each search a new name."""
+    edits = [
+        (owner, "PUT", f"/articles/{article['id']}", {"title": NEW_TITLE, "tags": article["tags"]})
+        for page in pages(owner, "/articles")
+        for article in page
+    ] + [
+        (reader, "PUT", f"/searches/{search['id']}", {"name": NEW_NAME, "query": search["query"]})
+        for reader in readers
+        for page in pages(reader, "/searches")
+        for search in page
+    ]
+    assert len(edits) == ARTICLES + READERS * SEARCHES_EACH
+    in_parallel(lambda each: call(*each), edits)
 
 
 def steps():
@@ -70,12 +87,14 @@ def results(reader, search):
 server = start()
 try:
     owner = call(None, "POST", "/login", OWNER)["token"]
-    reader = fill(owner)
+    readers = fill(owner)
+    reader = readers[0]
     change = "/changes/" + timed(owner, "POST", "/changes", {"steps": steps()}, 201)["id"]
 
     trial = timed(owner, "GET", f"{change}/trial")
     totals = trial["totals"]
     assert (totals["retagged"], totals["rewritten"], totals["unplaced"]) == (10_000, 10_000, 0)
+    rename_all(owner, readers)
     assert len(timed(owner, "GET", f"{change}/trial/retagged?limit=1000")["items"]) == 1000
     affected = timed(owner, "GET", f"{change}/trial/affected?limit=1000")
     assert 0 < len(affected["items"]) < 1000 and affected["next"] == affected["items"][-1]["id"]
@@ -93,6 +112,8 @@ try:
     assert (sorted(after - before), sorted(before - after)) == (listed["gained"], listed["lost"])
     [notice] = timed(reader, "GET", f"/searches/{listed['id']}/notices")["items"]
     assert all(notice[field] == listed[field] for field in ["name", "before", "after", "because"])
+    assert notice["name"] == NEW_NAME
+    assert {each["title"] for page in pages(reader, "/articles") for each in page} == {NEW_TITLE}
     for field in ["gained", "lost"]:
         assert ids(reader, f"/notices/{notice['id']}/{field}") == listed[field]
     assert timed(reader, "GET", "/tags")["retired"] == sorted(SPLIT + MERGED + RETIRED)
