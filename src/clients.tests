@@ -45,6 +45,10 @@ pub fn put_article(staff: TestClient, id: Str, title: Str, tags: Str) -> Reply {
   staff.put("/articles/{id}", body.finish())
 }
 
+pub fn retitle(staff: TestClient, id: Str, title: Str) -> Reply {
+  staff.put("/articles/{id}", json.object().put("title", title).finish())
+}
+
 pub fn search_body(query: Str, name: Str = "My search") -> Text {
   json.object().put("name", name).put("query", query).finish()
 }

@@ -1,9 +1,9 @@
-// These tests run the real server, and edit titles and names between a review and its commit.
+// These tests run the real server, and edit titles and names around a review and its commit.
 import tasks
 import server/scenarios { TestClient, kill, start }
 import ./clients {
   add_tags, column, commit, log_in_as_owner, merge, owner_settings, place, put_article, retire,
-  review, search_body, sign_up, split, submit,
+  review, search_body, sign_up, split, submit, commit_steps, results, retitle, save_search,
 }
 import ./main
 
@@ -190,5 +190,54 @@ test "a title and a name that race a commit neither stop it nor are undone by it
     expect reader.get(searches[0]).text_at("name") == "Money"
     expect column(reader.get("{searches[0]}/notices"), "name")
       == if was_renamed_first { "Money" } else { "Mine" }
+  })
+}
+
+test "a name or a title that's sent alone keeps what a commit stored" {
+  with_server(() => {
+    (olive, reader) = (log_in_as_owner(), sign_up("reader1"))
+    add_tags(olive, "payments")
+    _ = put_article(olive, "p", "Paying", "payments")
+    _ = put_article(olive, "q", "Your invoice", "payments")
+    search = save_search(reader, "payments")
+    commit_steps(olive, [
+      split("payments", "payments", "not title:invoice", "invoices", "title:invoice"),
+    ])
+
+    renamed = reader.put("/searches/{search}", `{"name":"Money"}`)
+    expect renamed.status() == 200 and renamed.text_at("name") == "Money"
+    expect renamed.text_at("query") == "payments or invoices" and results(reader, search) == "p q"
+    retitled = retitle(olive, "q", "Paying twice")
+    expect retitled.status() == 200
+    expect retitled.body == `{"id":"q","title":"Paying twice","tags":["invoices"]}`
+
+    // Tags that are sent are saved, even if there are none.
+    expect olive.put("/articles/q", `{"title":"Paying twice","tags":[]}`).status() == 200
+    expect reader.get("/articles/q").json_at("tags") == "[]"
+  })
+}
+
+test "a name or a title alone makes nothing new, and renames nobody else's search" {
+  with_server(() => {
+    Example { olive, reader, searches } = set_up_example()
+    before = [reader.get("/articles").body, reader.get("/searches").body]
+    for (refused, field) in [
+      (retitle(olive, "new", "New"), "tags"),
+      (olive.put("/articles/a", `{"title":"New","tags":null}`), "tags"),
+      (olive.put("/articles/a", `{"tags":[]}`), "title"),
+      (retitle(olive, "a", ""), "title"),
+      (reader.post("/searches", `{"name":"Money"}`), "query"),
+      (reader.put(searches[0], `{"name":"Money","query":null}`), "query"),
+      (reader.put(searches[0], `{"name":"Money","query":""}`), "query"),
+      (reader.put(searches[0], `{"query":"old"}`), "name"),
+      (reader.put(searches[0], `{"name":""}`), "name"),
+    ] {
+      expect refused.status() == 400 and refused.text_at("field") == field
+    }
+
+    expect sign_up("reader2").put(searches[0], `{"name":"Money"}`).status() == 404
+    expect reader.put("/searches/unknown", `{"name":"Money"}`).status() == 404
+    expect retitle(reader, "a", "Mine").status() == 403
+    expect [reader.get("/articles").body, reader.get("/searches").body] == before
   })
 }
