@@ -8,7 +8,7 @@ import server/two_worlds
 import ./clients {
   add_tags, commit, review, place, split, change_body, make_librarian, merge, retire, submit,
   column, results, save_search, search_body, put_article, log_in, log_in_as_owner, owner_settings,
-  role_path, sign_up, ask_to_join, set_joining, member_id, commit_steps,
+  role_path, sign_up, ask_to_join, set_joining, member_id, commit_steps, retitle,
 }
 import ./model { Action, Center, Choice, Draft, Rule, Step, Word }
 import ./report { SearchReport }
@@ -674,6 +674,43 @@ test "a review outlasts any new names, and any new titles that move no article a
     expect_stored(ann, next)
     expect column(ann.get("/searches"), "name") == "New New New"
     expect column(ann.get("/notices"), "name").words().all(name => name == "New")
+  })
+}
+
+test "a new title or name changes nothing else, whatever has been committed" (
+  drafts: [Draft; 6],
+  shapes: [Shape; 3],
+  rounds: [Round; 2],
+  titles: [List<Word>; 6],
+) {
+  set_time_limit(120s)
+  with_server(() => {
+    (olive, ann) = (log_in_as_owner(), sign_up("ann"))
+    var center = set_up_center(olive, drafts)
+    searches = shapes.map(shape => save_search(ann, model.spelled(model.search_of(shape))))
+    for number, round in rounds {
+      if propose(olive, center, round.actions) is some((change, steps)) {
+        place_papers(olive, change, center, steps, round.choices)
+        expect commit(olive, change, review(olive, change)).status() == 200
+        center = center.after(steps, round.choices)
+      }
+
+      (queries, notices) = (column(ann.get("/searches"), "query"), ann.get("/notices").body)
+      for i, edit paper in center.papers {
+        paper.words = Draft { ..drafts[i], words: titles[(i + number) % 6] }.paper().words
+        expect retitle(olive, "{i}", paper.title()).status() == 200
+      }
+
+      for search in searches {
+        body = json.object().put("name", "Name{number}").finish()
+        expect ann.put("/searches/{search}", body).status() == 200
+      }
+
+      expect_stored(ann, center)
+      expect column(ann.get("/searches"), "name") == "Name{number} Name{number} Name{number}"
+      expect column(ann.get("/searches"), "query") == queries
+      expect ann.get("/notices").body == notices
+    }
   })
 }
 

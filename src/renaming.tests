@@ -241,3 +241,23 @@ test "a name or a title alone makes nothing new, and renames nobody else's searc
     expect [reader.get("/articles").body, reader.get("/searches").body] == before
   })
 }
+
+test "a commit and the lone title and name that race it are all kept, in any order" {
+  with_server(() => {
+    Example { olive, reader, searches } = set_up_example(["billing"])
+
+    // The old tags and query would still be accepted after this.
+    change = submit(olive, [split("billing", "billing", "faq", "taxes", "not faq")])
+    reviewed = review(olive, change)
+    statuses = simulate(only: [], () => tasks.map_index(3, i => match i {
+      0 => commit(olive, change, reviewed).status()
+      1 => retitle(olive, "b", "VAT").status()
+      else => reader.put(searches[0], `{"name":"Money"}`).status()
+    }))
+
+    expect statuses == [200, 200, 200]
+    expect reader.get("/articles/b").body == `{"id":"b","title":"VAT","tags":["questions","taxes"]}`
+    search = reader.get(searches[0])
+    expect search.text_at("name") == "Money" and search.text_at("query") == "billing or taxes"
+  })
+}
