@@ -28,6 +28,7 @@ would get, or whether it's unplaced. Placing the article in its old halves resto
 13. A commit keeps every title and search name as it was last saved, and never puts back the one
     that was reviewed.
 14. My notice has the name that my search had at the commit.
+15. Sending only a new name or title never changes my search's query or an article's tags.
 
 ## Other rules
 The owner has settled these:
@@ -95,4 +96,5 @@ The rest:
   words and 2,000 bytes, nested 64 deep. A split may take either past its limit. The article may
   then be sent with any of the tags that it has, and the search with its query just as it's shown,
   in a request of up to 64 KiB. Any other edit has to fit the limits.
+- `tags` or `query` may be left out of a `PUT`, but a null gets 400.
 - A reader has at most 100 searches. A change is at most 256 KiB as it's sent.

@@ -7,7 +7,7 @@ import server/verbs { Verbs }
 import ./article { Article }
 import ./article_routes { ArticleView }
 import ./paging { Page, Wanted }
-import ./query { holds }
+import ./query { Query, holds }
 import ./refusals
 import ./search { Search }
 import ./state { database, State }
@@ -17,7 +17,7 @@ pub fn add_routes(edit router: http.Router<Text>) {
   router.read("GET /searches", list)
   router.write("POST /searches", create)
   router.read("GET /searches/:id", show)
-  router.write("PUT /searches/:id", replace_search)
+  router.write("PUT /searches/:id", save)
   router.write("DELETE /searches/:id", delete)
   router.read("GET /searches/:id/articles", run)
 }
@@ -118,35 +118,58 @@ fn results(
 type SearchName = Text where 1 <= it.size <= 200, "must be 1 to 200 bytes"
 data NewSearch is Json { name: SearchName, query: Text }
 
-fn NewSearch.checked(self, state: State, reader: Str) -> Search {
-  text = error.check_field("query", QueryText.of(@query), "must have at most 2000 bytes")
+fn checked_query(state: State, sent: Str) -> Query {
+  text = error.check_field("query", QueryText.of(sent), "must have at most 2000 bytes")
   query = refusals.parse_query("query", text)
   for term in query.terms() { state.require_active(term) }
-  Search { reader, name: @name, query }
+  query
 }
 
 fn create(caller: SignedIn<Text>, request: Request, new: NewSearch) -> Response {
   database.write(request, caller, (state, tx) => {
-    (id, search) = (tx.new_id(), new.checked(state, tx.user_id))
+    search = Search { reader: tx.user_id, name: new.name, query: checked_query(state, new.query) }
+    id = tx.new_id()
     state.searches.insert(id, search)
     Created(view(state, id, search)).respond()
   })
 }
 
-fn replace_search(caller: SignedIn<Text>, request: Request, id: Str, new: NewSearch) -> Response {
+// Without `query`, the search keeps the one that it has.
+data SearchEdit { name: SearchName, query: Text? }
+SearchEdit is Json { null_is_none = false }
+
+fn save(caller: SignedIn<Text>, request: Request, id: Str, sent: SearchEdit) -> Response {
   database.write(request, caller, (state, tx) => {
-    stored = own_search(state, tx.user_id, id)
-
-    // A search may keep the query that it has, since a split can take it past the limits.
-    search = if new.query == syntax.write(stored.query) {
-      Search { ..stored, name: new.name }
-    } else {
-      new.checked(state, tx.user_id)
-    }
-
-    state.searches.put(id, search)
+    search = apply_edit(edit state, tx.user_id, id, sent)
     http.json_of(200, view(state, id, search))
   })
+}
+
+fn apply_edit(edit state: State, reader: Str, id: Str, sent: SearchEdit) -> Search {
+  // A name alone is saved just if the search is the reader's own, and changes no search's query.
+  claim if sent.query is none {
+    succeeds == ((old state).searches.row(id) is some(stored) and stored.reader == reader)
+  }
+
+  claim if succeeds {
+    state.searches.row(id) is some(saved) and saved.name == sent.name
+  }
+
+  claim if sent.query is none {
+    every key: Text {
+      state.searches.row(key)?.query == (old state).searches.row(key)?.query
+    }
+  }
+
+  var search = Search { ..own_search(state, reader, id), name: sent.name }
+
+  // A search may keep the query that it has, since a split can take it past the limits.
+  if sent.query is some(text) and text != syntax.write(search.query) {
+    search.query = checked_query(state, text)
+  }
+
+  state.searches.put(id, search)
+  search
 }
 
 fn delete(caller: SignedIn<Text>, request: Request, id: Str) -> Response {
