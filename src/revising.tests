@@ -1,10 +1,12 @@
 // These tests run the real server, and revise a change whose articles have been placed.
+import json
 import server/scenarios { Reply, TestClient, kill, start }
 import ./clients {
   add_tags, change_body, column, commit, commit_steps, log_in_as_owner, merge, owner_settings,
   place, put_article, retire, review, split, submit,
 }
 import ./main
+import ./model { Halves }
 
 with scenarios
 
@@ -106,6 +108,141 @@ test "two placements that meet in one split become one if they agree, and otherw
       expect_lost(revised, 2)
       expect revise_and_drop(olive, change, [by_title("money")]).status() == 200
       expect placements(olive, change) == `c {"money":["refunds"]}`
+    }
+  })
+}
+
+// A position among the tags that are active.
+type Pick = Int where 0 <= it < 4
+
+// What someone else does while the change is open. All but the last are committed.
+type Overtaking = merged(Pick, Pick) | renamed(Pick) | halved(Pick) | only_proposed(Pick, Pick)
+
+// How the change splits a tag.
+type Cut = xy | yx | xz | zy | uncut
+
+// `choices` are for each of two articles and each active tag, and `cuts` for each active tag.
+data Round { choices: [[Halves?; 4]; 2], others: List<Overtaking>, cuts: [Cut; 4], drops: Bool }
+
+// A placement, under the name that its tag has now. `into` is sorted.
+data Chosen { article: Int, tag: Text, into: List<Text> }
+
+// A plain version of one open change's placements, written from NOTES.md.
+data Desk { active: List<Text>, splits: Map<Text, List<Text>> = Map(), chosen: List<Chosen> = [] }
+
+fn Desk.pick(self, pick: Pick) -> Text { @active[pick % @active.size] }
+
+fn Desk.place_articles(edit self, staff: TestClient, change: Str, choices: [[Halves?; 4]; 2]) {
+  for article, row in choices {
+    for tag, halves in @splits {
+      at = @active.find(tag) else panic("a change splits active tags")
+      into: List<Text> = match row[at] else continue {
+        :first => [halves[0]]
+        :second => [halves[1]]
+        :both => halves.sorted()
+      }
+
+      expect place(staff, change, "{article}", tag, into.join(" ")).status() == 204
+      @chosen.retain(each => each.article != article or each.tag != tag)
+      @chosen.push(Chosen { article, tag, into })
+    }
+  }
+}
+
+fn Desk.overtake(edit self, owner: TestClient, other: Overtaking, new_name: Str) {
+  match other {
+    :merged(from, into) => @merge(owner, @pick(from), @pick(into))
+    :renamed(from) => {
+      tag = @pick(from)
+      @active.push(new_name)
+      @merge(owner, tag, new_name)
+    }
+    :halved(from) => {
+      commit_steps(owner, [split(@pick(from), new_name, "true", "{new_name}-rest", "false")])
+      @active[from % @active.size] = new_name
+    }
+    :only_proposed(from, into) => {
+      _ = owner.post("/changes", change_body([merge(@pick(from), @pick(into))]))
+    }
+  }
+}
+
+fn Desk.merge(edit self, owner: TestClient, from: Str, into: Str) {
+  if from == into { return }
+  commit_steps(owner, [merge(from, into)])
+  @active.retain(tag => tag != from)
+  for edit each in @chosen {
+    if each.tag == from { each.tag = into }
+  }
+}
+
+// Returns the steps, and how many placements can't stay.
+fn Desk.revise(edit self, cuts: [Cut]) -> (List<Text>, Int) {
+  var steps: List<Text> = [retire("spare")]
+  @splits = Map()
+  for at, tag in @active {
+    if cuts[at] is :uncut { continue }
+    halves: List<Text> = [cuts[at].name[..1], cuts[at].name[1..]]
+    steps.push(split(tag, halves[0], "false", halves[1], "false"))
+    @splits[tag] = halves
+  }
+
+  staying = @chosen.filter(each => {
+    @splits.get(each.tag) is some(halves)
+      and each.into.all(half => halves.has(half))
+      and @chosen.all(
+        other => other.article != each.article or other.tag != each.tag or other == each
+      )
+  })
+
+  lost = @chosen.size - staying.size
+  @chosen = []
+  for each in staying { @chosen.push_unique(each) }
+  (steps, lost)
+}
+
+fn Desk.expect_stored(self, staff: TestClient, change: Str) {
+  page = staff.get("{change}/placements")
+  var stored = List<Chosen>()
+  for i in 0..page.int_at("items.size") {
+    article = page.text_at("items.{i}.article").to_int() else panic("an id here is a number")
+    for tag, into in json.decode<Map<Text, List<Text>>>(page.json_at("items.{i}.into")) {
+      stored.push(Chosen { article, tag, into: into.sorted() })
+    }
+  }
+
+  expect stored.size == @chosen.size and stored.all(each => @chosen.has(each))
+}
+
+test "no revision moves a placement or deletes one unasked, whatever else is committed" (
+  rounds: [Round; 3],
+) {
+  set_time_limit(120s)
+  with_server(() => {
+    olive = log_in_as_owner()
+    add_tags(olive, "a b c d spare")
+    for id in ["0", "1"] { _ = put_article(olive, id, "Paper", "a b c d") }
+    var desk = Desk { active: ["a", "b", "c", "d"] }
+    change = submit(olive, desk.revise([:xy, :yx, :xy, :xz]).0)
+    for number, round in rounds {
+      desk.place_articles(olive, change, round.choices)
+      for i, other in round.others.first_items(3) { desk.overtake(olive, other, "t{number}{i}") }
+
+      (steps, lost) = desk.revise(round.cuts)
+      if lost > 0 {
+        before = (olive.get(change).body, placements(olive, change))
+        expect_lost(olive.put(change, change_body(steps)), lost)
+        expect (olive.get(change).body, placements(olive, change)) == before
+      }
+
+      revised = if lost > 0 or round.drops {
+        revise_and_drop(olive, change, steps)
+      } else {
+        olive.put(change, change_body(steps))
+      }
+
+      expect revised.status() == 200
+      desk.expect_stored(olive, change)
     }
   })
 }
