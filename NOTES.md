@@ -7,6 +7,9 @@ commit would then give the article tags that the owner never saw, or none of the
 and 4 forbid that. So for now a new title voids the review if it changes the tags that the article
 would get, or whether it's unplaced. Placing the article in its old halves restores the review.
 
+Two of an article's placements may meet in one split that has the halves of only one of them. Should
+that one stay? The ticket says that if two meet and disagree, neither can, so for now both are lost.
+
 ## Rules that must always hold
 1. My saved search returns exactly the same articles after a change, or else the owner was shown it,
    with exactly the articles that it gains and loses.
@@ -29,6 +32,8 @@ would get, or whether it's unplaced. Placing the article in its old halves resto
     that was reviewed.
 14. My notice has the name that my search had at the commit.
 15. Sending only a new name or title never changes my search's query or an article's tags.
+16. A revision never deletes a placement unless I've said that it may, and never moves one to a half
+    that I didn't choose.
 
 ## Other rules
 The owner has settled these:
@@ -70,7 +75,11 @@ The rest:
   one that puts the fewest, and then to the one whose sorted list of those tags comes first.
 - Until an article is placed, the trial shows it with neither half.
 - A placement overrules the conditions. It lasts until its article or change is deleted, or a
-  revision renames or swaps the split's halves.
+  revision with `drop_placements` can't keep it.
+- A placement is one article's choice in one split, so `placements_lost` may count an article
+  several times. Two that meet in one split and agree become one, and neither counts as lost.
+- A placement follows its split's tag through merges, but not its halves' names. So if another
+  commit renames a half, the placements in that half can't stay.
 - A review is void once any of these is different: a tag's successors; which articles are retagged,
   gained or lost, their tags before or after, or whether they're unplaced; or which searches are
   affected or read a retired tag as on every article, or their queries before or after. Other edits

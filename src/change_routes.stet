@@ -5,6 +5,7 @@ import server/http { Created, Reply, Request, Response, Staff }
 import server/verbs { Verbs }
 import ./change { Change, Receipt }
 import ./paging { Page, Wanted }
+import ./revision
 import ./state { database }
 import ./steps { Step }
 
@@ -53,11 +54,13 @@ fn submit(caller: Staff<Text>, request: Request, new: NewChange) -> Response {
   })
 }
 
-fn revise(caller: Staff<Text>, request: Request, id: Str, new: NewChange) -> Response {
+data RevisedChange is Json { note: Note = "", steps: Steps, drop_placements: Bool = false }
+
+fn revise(caller: Staff<Text>, request: Request, id: Str, new: RevisedChange) -> Response {
   database.write(request, caller, (state, _) => {
     change = Change { ..state.open_change(id), note: new.note, steps: new.steps }
     _ = steps.plan_for(new.steps, state)
-    state.revise_change(id, change)
+    revision.revise(edit state, id, change, may_drop: new.drop_placements)
     http.json_of(200, view(id, change))
   })
 }

@@ -97,6 +97,10 @@ pub fn submit(staff: TestClient, steps: [Text]) -> Text {
   "/changes/{staff.post("/changes", change_body(steps)).text_at("id")}"
 }
 
+pub fn revise_and_drop(staff: TestClient, change: Str, steps: [Text]) -> Reply {
+  staff.put(change, `{"drop_placements":true,"steps":[` + steps.join(",") + "]}")
+}
+
 pub fn place(staff: TestClient, change: Str, article: Str, tag: Str, into: Str) -> Reply {
   body = json.object().put("into", into.words().map<Text>(half => half))
   staff.put("{change}/placements/{article}/{tag}", body.finish())

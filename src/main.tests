@@ -8,7 +8,7 @@ import server/two_worlds
 import ./clients {
   add_tags, commit, review, place, split, change_body, make_librarian, merge, retire, submit,
   column, results, save_search, search_body, put_article, log_in, log_in_as_owner, owner_settings,
-  role_path, sign_up, ask_to_join, set_joining, member_id, commit_steps, retitle,
+  role_path, sign_up, ask_to_join, set_joining, member_id, commit_steps, retitle, revise_and_drop,
 }
 import ./model { Action, Center, Choice, Draft, Rule, Step, Word }
 import ./report { SearchReport }
@@ -260,21 +260,13 @@ test "an article is placed in one or both halves of a split that applies to it" 
   })
 }
 
-test "a placement outlasts new conditions, but not new halves or its article" {
+test "a placement outlasts new conditions, but not its article" {
   with_server(() => {
     Example { lee, change, .. } = set_up_example()
     _ = place(lee, change, "tax", "billing", "invoices")
     _ = lee.put(change, change_body([split("billing", "invoices", "faq", "refunds", "false")]))
     expect unplaced(lee, change) == "refund"
-    _ = lee.put(change, change_body([split("billing", "bills", "faq", "refunds", "false")]))
-    expect unplaced(lee, change) == "refund tax"
 
-    // Kept through a swap, this would put the article in the half that nobody chose.
-    _ = place(lee, change, "tax", "billing", "bills")
-    _ = lee.put(change, change_body([split("billing", "refunds", "false", "bills", "faq")]))
-    expect unplaced(lee, change) == "refund tax"
-
-    _ = place(lee, change, "tax", "billing", "bills")
     _ = lee.delete("/articles/tax")
     _ = put_article(lee, "tax", "Another article", "billing")
     expect unplaced(lee, change) == "refund tax"
@@ -405,7 +397,7 @@ test "a review is void once its outcome changes, and not before" {
     reviewed = review(olive, change)
     match made {
       :placement => _ = place(lee, change, "tax", "billing", "refunds")
-      :steps => _ = lee.put(change, change_body([retire("legacy")]))
+      :steps => _ = revise_and_drop(lee, change, [retire("legacy")])
       // This isn't retagged, but "mobile and legacy" would now gain it.
       :gained_article => _ = put_article(lee, "plain", "About us", "mobile")
       :new_article => _ = put_article(lee, "new", "New", "questions")
@@ -1055,7 +1047,7 @@ test "an old session needs the password to delete the account" {
 fn open_change(owner: TestClient) {
   steps = [merge("a c", "b"), split("d", "x", "a", "y", "b"), retire("e")]
   change = submit(owner, steps)
-  _ = owner.put(change, change_body(steps))
+  _ = revise_and_drop(owner, change, steps)
   _ = place(owner, change, "quit", "d", "x y")
 }
 

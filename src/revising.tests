@@ -3,7 +3,7 @@ import json
 import server/scenarios { Reply, TestClient, kill, start }
 import ./clients {
   add_tags, change_body, column, commit, commit_steps, log_in_as_owner, merge, owner_settings,
-  place, put_article, retire, review, split, submit,
+  place, put_article, retire, review, revise_and_drop, split, submit,
 }
 import ./main
 import ./model { Halves }
@@ -36,10 +36,6 @@ fn placements(staff: TestClient, change: Str) -> Text {
       "{page.text_at("items.{i}.article")} {page.json_at("items.{i}.into")}"
     })
     .join(" ")
-}
-
-fn revise_and_drop(staff: TestClient, change: Str, steps: [Text]) -> Reply {
-  staff.put(change, `{"drop_placements":true,"steps":[` + steps.join(",") + "]}")
 }
 
 fn expect_lost(refused: Reply, count: Int) {

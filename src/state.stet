@@ -101,17 +101,6 @@ pub fn State.remove_article(edit self, id: Str) {
   for key in @placements.all_with_key(it => it.article, id).keys() { @placements.remove(key) }
 }
 
-// A placement is kept only if its split still has the same halves.
-pub fn State.revise_change(edit self, id: Str, take revised: Change) {
-  old_halves = (@changes.get(id) else panic("only a stored change is revised")).halves()
-  new_halves = revised.halves()
-  @changes.put(id, revised)
-  for ((_, article), placed) in @placements.all().under(id).to_list() {
-    kept = placed.filter((tag, _) => new_halves.get(tag) == old_halves.get(tag))
-    if kept.size != placed.size { @set_placements(id, article, kept) }
-  }
-}
-
 pub fn State.remove_change(edit self, id: Str) {
   @changes.remove(id)
   _ = @placements.remove_range(:under(id))
