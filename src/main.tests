@@ -989,6 +989,23 @@ test "the last owner can't leave" {
   })
 }
 
+test "a reader who becomes the last owner while asking to leave is refused" {
+  with_server(() => {
+    (olive, pat) = (log_in_as_owner(), sign_up("pat"))
+    (olive_role, pat_role) = (role_path("olive"), role_path("pat"))
+    replies = tasks.map_index(2, i => {
+      if i == 0 { return pat.with_slow_body(1s).call("DELETE", "/me", `{}`) }
+      wait(100ms)
+      expect olive.put(pat_role, `{"role":"owner"}`).status() == 200
+      pat.put(olive_role, `{"role":"librarian"}`)
+    })
+
+    expect replies[1].status() == 200
+    expect replies[0].status() == 409 and replies[0].text_at("error") == "own_account"
+    expect column(pat.get("/members"), "role") == "librarian owner"
+  })
+}
+
 type Ousting = leave | remove_self | demote_self | remove_other | demote_other
 
 test "whatever two owners do to their accounts at once, one of them is still an owner" {
