@@ -34,6 +34,7 @@ that one stay? The ticket says that if two meet and disagree, neither can, so fo
 15. Sending only a new name or title never changes my search's query or an article's tags.
 16. A revision never deletes a placement unless I've said that it may, and never moves one to a half
     that I didn't choose.
+17. There's always an owner.
 
 ## Other rules
 The owner has settled these:
@@ -97,8 +98,10 @@ The rest:
   that's taken 409. Members still log in and work, and `OWNER_NAME` still makes its account.
 - The `/members` routes give each member's number of `searches`. The reply to a login is the same
   for every role, and doesn't.
-- An owner can't change their own role or delete their own account. A member's searches are deleted
-  with their account. An owner's removal waits for that before it answers, for up to 30 s.
+- An owner can't change their own role or delete their own account, even by a request that began
+  before they were one. A member's searches are deleted with their account. An owner's removal waits
+  for that before it answers, for up to 30 s.
+- Ten minutes after logging in, a member has to send `{password}` to delete their account.
 - A tag's name is 1 to 40 of a-z, 0-9, `-` and `_`, and not a keyword of queries. An article's id is
   1 to 80 letters, digits, `-` and `_`.
 - An article is sent with at most 20 tags and a title of 300 bytes. A query is sent with at most 64

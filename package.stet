@@ -8,3 +8,5 @@ limits src/main.stet
   may edit ($DATA or data) including $MORE_DATA
   // That would exempt a change from the proofs of `State.rules`.
   nobody may use saved_state.Tx.skip_proof
+  // That would let an owner leave, since it runs neither our checks nor `State.rules`.
+  nobody may use members.delete_account

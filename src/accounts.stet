@@ -5,6 +5,7 @@ import tasks
 import server/account
 import server/http { Anyone, NoLimit, Request, Response, SignedIn }
 import server/members
+import server/rules
 import server/verbs { Verbs }
 import ./access { Owner, Role }
 import ./paging { Page, Wanted }
@@ -50,15 +51,35 @@ fn log_out(caller: SignedIn<Text>, request: Request) -> Response {
   members.log_out(request, caller, database)
 }
 
-// Ten minutes after logging in, a member has to send their password to do this.
+// This long after logging in, a member has to send their password to leave.
+const password_grace = 10m
+
 fn leave(caller: SignedIn<Text>, request: Request) -> Response {
-  // So that there's always an owner, as in `set_role`.
-  if caller.role >= access.owner_rank {
+  // Check this first too, so that an owner isn't asked for a password in vain.
+  require_not_owner(database.members(), caller.id)
+  confirm_if_session_is_old(caller, request)
+  database.write(request, caller, (_, tx) => {
+    require_not_owner(tx.members, tx.user_id)
+    members.remove_account(edit tx, tx.user_id, members.as_self(), database)
+    http.empty(204)
+  })
+}
+
+// So that there's always an owner, as in `set_role`. This reads the stored role, because
+// `caller.role` and `tx.role` both date from the request's headers.
+fn require_not_owner(everyone: members.Members, id: Str) {
+  if everyone.get(id) is some(member) and member.role >= access.owner_rank {
     fail error.conflict("another owner has to remove you, or change your role", code: "own_account")
   }
+}
 
-  password = account.password_if_sent(request)
-  members.delete_account(request, caller, password, database, password_grace: 600s)
+fn confirm_if_session_is_old(caller: SignedIn<Text>, request: Request) {
+  sent = account.password_if_sent(request)
+  (sessions, now) = (database.members().list_sessions(rules.caller(caller)), Clock.now())
+  if sessions.any(each => each.is_current and now - each.started_at < password_grace) { return }
+
+  password = sent else fail error.new(403, "the password is wrong", code: "bad_password")
+  members.confirm_password(request, caller, password, database)
 }
 
 data Joining is Json { open: Bool }

@@ -1104,10 +1104,20 @@ test "a refusal about an account is a finished sentence, and names no tag" (
 
 test "an old session needs the password to delete the account" {
   with_server(() => {
-    ann = sign_up("ann")
-    wait(day)
-    expect ann.delete("/me").status() == 403
+    (ann, bo) = (sign_up("ann"), sign_up("bo"))
+    wait(9m)
+    expect bo.delete("/me").status() == 204 and bo.get("/tags").status() == 401
+
+    // A later session doesn't vouch for this one.
+    wait(each(1m, day))
+    _ = log_in("ann")
+    for body in ["", `{"password":"bo password"}`] {
+      refused = ann.call("DELETE", "/me", body)
+      expect refused.status() == 403 and refused.text_at("error") == "bad_password"
+    }
+
     expect ann.call("DELETE", "/me", `{"password":"ann password"}`).status() == 204
+    expect column(log_in_as_owner().get("/members"), "name") == "olive"
   })
 }
 
