@@ -261,3 +261,26 @@ test "a commit and the lone title and name that race it are all kept, in any ord
     expect search.text_at("name") == "Money" and search.text_at("query") == "billing or taxes"
   })
 }
+
+test "a new title that leaves an article unplaced voids the review, though its tags stay the same" {
+  with_server(() => {
+    olive = log_in_as_owner()
+    add_tags(olive, "billing payments")
+    _ = put_article(olive, "a", "Getting a refund", "billing payments")
+    change = submit(olive, [
+      split("billing", "billing", "title:refund", "invoices", "title:invoice"),
+      split("payments", "payments", "true", "billing", "true"),
+    ])
+
+    before = olive.get("{change}/trial")
+    expect put_article(olive, "a", "Getting money back", "billing payments").status() == 200
+    after = olive.get("{change}/trial")
+    expect before.json_at("is_blocked") == "false" and after.json_at("is_blocked") == "true"
+    expect after.int_at("totals.retagged") == 0
+    expect after.text_at("review") != before.text_at("review")
+    expect commit(olive, change, before.text_at("review")).text_at("error") == "unplaced_articles"
+
+    expect place(olive, change, "a", "billing", "billing").status() == 204
+    expect commit(olive, change, before.text_at("review")).status() == 200
+  })
+}
