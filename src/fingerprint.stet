@@ -39,6 +39,10 @@ spec fn is_repeated(reviewed: Trial, later: Trial) -> Bool {
     and every article in reviewed.articles {
       not article.is_retagged() or any twin in later.articles { is_same_article(article, twin) }
     }
+    and every article in reviewed.articles {
+      not article.is_unplaced()
+        or any twin in later.articles { twin.id == article.id and twin.is_unplaced() }
+    }
     and every search in reviewed.searches {
       not search.is_affected() or any twin in later.searches {
         is_same_search(search, twin) and has_same_effect(search, reviewed, twin, later)

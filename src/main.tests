@@ -653,6 +653,7 @@ test "a review outlasts any new names, and any new titles that move no article a
       retitled = Draft { ..drafts[i], words: titles[i] }.paper()
       expect put_article(olive, "{i}", retitled.title(), paper.tags.join(" ")).status() == 200
       if model.objection_to_title(steps, paper, round.choices[i], retitled.words) is some(code) {
+        expect review(olive, change) != reviewed
         expect commit(olive, change, reviewed).text_at("error") == code
         _ = put_article(olive, "{i}", paper.title(), paper.tags.join(" "))
       } else {
