@@ -1,12 +1,6 @@
 # Notes
 
 ## Open questions
-Should a new title void a review when it moves its article across a split? The ticket on titles and
-names says that no new title does. But a condition such as `title:refund` reads the title, so the
-commit would then give the article tags that the owner never saw, or none of the split's. Rules 3
-and 4 forbid that. So for now a new title voids the review if it changes the tags that the article
-would get, or whether it's unplaced. Placing the article in its old halves restores the review.
-
 Two of an article's placements may meet in one split that has the halves of only one of them. Should
 that one stay? The ticket says that if two meet and disagree, neither can, so for now both are lost.
 
@@ -57,8 +51,9 @@ The owner has settled these:
   changes no search and voids no review.
 - A page of a trial's searches ends early once it has 100,000 gains and losses, or as many entries
   of `because`.
-- A review stays valid when an article is saved with a new title and the same tags (but see the open
-  question), or a search with a new name and the same query. A trial shows the present ones.
+- A review stays valid when an article is saved with a new title and the same tags, or a search with
+  a new name and the same query. A trial shows the present ones. But a new title does void a review
+  if it changes the tags that its article would get, or whether it's unplaced.
 
 The rest:
 - A change's steps all happen at once. A tag is merged, split or retired by one step at most, and
@@ -82,9 +77,9 @@ The rest:
 - A placement follows its split's tag through merges, but not its halves' names. So if another
   commit renames a half, the placements in that half can't stay.
 - A review is void once any of these is different: a tag's successors; which articles are retagged,
-  gained or lost, their tags before or after, or whether they're unplaced; or which searches are
-  affected or read a retired tag as on every article, or their queries before or after. Other edits
-  leave it valid, even new conditions that treat every article as the old ones did.
+  unplaced, gained or lost, or their tags before or after; or which searches are affected or read a
+  retired tag as on every article, or their queries before or after. Other edits leave it valid,
+  even new conditions that treat every article as the old ones did.
 - A commit changes only the tags of articles, and the queries and notices of searches.
 - Several changes may be open. One that names a tag which has since been retired has to be revised.
 - Any librarian may revise any open change. Its author stays whoever submitted it.

@@ -83,8 +83,8 @@ data ArticleOutcome { id: Text, before: List<Text>, after: List<Text>, unplaced:
 // A search is read loosely because of articles that the outcome may not have, so it's listed too.
 fn is_in_outcome(search: SearchTrial) -> Bool { search.is_affected() or search.reading != strict }
 
-// The affected and loosened searches, and the articles that are retagged, gained or lost. These
-// settle what each search gains and loses, which could take 100 million ids to list.
+// The affected and loosened searches, and the articles that are retagged, unplaced, gained or lost.
+// These settle what each search gains and loses, which could take 100 million ids to list.
 data Outcome is Json {
   tags: List<TagOutcome>,
   searches: List<SearchOutcome>,
@@ -152,10 +152,12 @@ fn search_outcomes(trial: Trial) -> List<SearchOutcome> {
 }
 
 spec fn describes_article(item: ArticleOutcome, article: ArticleTrial) -> Bool {
-  item.id == article.id and every tag: Text {
-    item.before.has(tag) == article.before.tags.has(tag)
-      and item.after.has(tag) == article.tags.has(tag)
-  }
+  item.id == article.id
+    and item.unplaced.is_empty() == article.unplaced.is_empty()
+    and every tag: Text {
+      item.before.has(tag) == article.before.tags.has(tag)
+        and item.after.has(tag) == article.tags.has(tag)
+    }
 }
 
 pub spec fn is_gained_or_lost(at: Int, searches: [SearchTrial]) -> Bool {
@@ -164,7 +166,7 @@ pub spec fn is_gained_or_lost(at: Int, searches: [SearchTrial]) -> Bool {
 
 spec fn lists_articles(listed: [ArticleOutcome], trial: Trial) -> Bool {
   every at, article in trial.articles {
-    if article.is_retagged() or is_gained_or_lost(at, trial.searches) {
+    if article.is_retagged() or article.is_unplaced() or is_gained_or_lost(at, trial.searches) {
       any item in listed { describes_article(item, article) }
     }
   }
@@ -191,7 +193,9 @@ fn article_outcomes(trial: Trial) -> List<ArticleOutcome> {
   involved = gained_or_lost(trial.searches)
   var listed = List<ArticleOutcome>()
   for at, article in trial.articles {
-    if article.is_retagged() or involved.has(at) { listed.push(article_outcome(article)) }
+    if article.is_retagged() or article.is_unplaced() or involved.has(at) {
+      listed.push(article_outcome(article))
+    }
   }
 
   listed
