@@ -187,6 +187,31 @@ test "a trial shows what a change would do, and changes nothing" {
   })
 }
 
+test "a rewritten search doesn't keep the repeats that the change made" {
+  with_server(() => {
+    olive = log_in_as_owner()
+    add_tags(olive, "faq questions x billing refunds invoices")
+    cases: List<(Str, Str)> = [
+      ("(faq and x) or (x and questions)", "faq and x"),
+      ("billing and (refunds or invoices or x)", "refunds or invoices"),
+      ("(questions and x) or (faq and refunds)", "(faq and x) or (faq and refunds)"),
+      ("not billing and not (invoices or refunds)", "not (refunds or invoices)"),
+      // This one isn't rewritten.
+      ("(x and refunds) or (refunds and x)", "(x and refunds) or (refunds and x)"),
+    ]
+
+    searches = cases.map(((before, _)) => save_search(olive, before))
+    commit_steps(olive, [
+      merge("questions", "faq"),
+      split("billing", "refunds", "title:refund", "invoices", "title:invoice"),
+    ])
+
+    for i, (_, after) in cases {
+      expect olive.get("/searches/{searches[i]}").text_at("query") == after
+    }
+  })
+}
+
 test "a trial's lists come in pages" {
   with_server(() => {
     Example { lee, change, .. } = set_up_example()
