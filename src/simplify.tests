@@ -51,3 +51,62 @@ test "simplifying keeps the meaning, and leaves nothing to do again" (shape: Sha
   for tags in every_tag_set() { expect simplified.matches(tags) == original.matches(tags) }
   expect simplify(simplified) == simplified
 }
+
+// The same query, with the parts of every group the other way round.
+fn mirrored(query: Query) -> Query {
+  match query {
+    :term(_) => query
+    :negated(inner) => :negated(mirrored(inner))
+    :group(join, parts) => :group(join, parts.map(mirrored).reversed())
+  }
+}
+
+// A spelling that doesn't depend on the order of any group's parts.
+fn sorted_text(query: Query) -> Text {
+  match query {
+    :term(name) => name
+    :negated(inner) => "not {sorted_text(inner)}"
+    :group(join, parts) => "{join.name}({parts.map(sorted_text).sorted().join(" ")})"
+  }
+}
+
+fn expect_no_repeats(query: Query) {
+  if query is :negated(inner) { expect_no_repeats(inner) }
+  :group(_, parts) = query else return
+  for i, part in parts {
+    expect_no_repeats(part)
+    for j, other in parts {
+      if i == j { continue }
+      expect sorted_text(part) != sorted_text(other)
+      if part is :group(_, own) and other is :group(_, theirs) {
+        expect not Set.of(own.map(sorted_text)).has_all(Set.of(theirs.map(sorted_text)))
+      }
+    }
+  }
+}
+
+fn is_in_written_order(simplified: Query, original: Query) -> Bool {
+  var left = simplified.terms().reversed()
+  for term in original.terms() {
+    if left.last() == term { _ = left.pop() }
+  }
+
+  left.is_empty()
+}
+
+// Each group is given the shared parts, in one order or the other, and then some of its own.
+test "no group is left beside one that it has all the parts of" (
+  join: Join,
+  shared: [Shape; 2],
+  groups: List<(Bool, List<Shape>)>,
+) {
+  original = Query.group(join, groups.map(((is_mirrored, own)) => {
+    group = Query.group(opposite(join), (copy shared[..] + own).map(shape => shape.query()))
+    if is_mirrored { mirrored(group) } else { group }
+  }))
+
+  simplified = simplify(original)
+  expect_no_repeats(simplified)
+  expect is_in_written_order(simplified, original) and simplify(simplified) == simplified
+  for tags in every_tag_set() { expect simplified.matches(tags) == original.matches(tags) }
+}
