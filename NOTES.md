@@ -61,6 +61,8 @@ The rest:
 - A merge or a split may lead to a new name or to an active tag. A split may keep the old name for
   one half. New names join the vocabulary at the commit, even if no article takes them.
 - A search is rewritten and simplified only if it names a tag that's merged, split or retired.
+- A group under a `not` is dropped as a repeat only if an earlier `not` beside it has just the same
+  parts, in any order.
 - A tag that's retired with no successor is read as being on no article, so `legacy or billing`
   becomes `billing`. A reading that puts any such tag on every article counts only if it keeps an
   article that would otherwise be lost, and doesn't leave just `true`. It may leave a longer query

@@ -53,7 +53,7 @@ fn joined(join: Join, parts: [Query]) -> Query {
   flat = flattened(join, parts)
   if is_decided(join, flat) { return :group(opposite(join), []) }
 
-  kept = without_absorbed(join, flat)
+  kept = without_redundant(join, without_absorbed(join, flat))
   if kept is [only] { only } else { :group(join, kept) }
 }
 
@@ -117,4 +117,79 @@ fn is_absorbed(join: Join, part: Query, siblings: [Query]) -> Bool {
   part is :group(inner_join, inner)
     and inner_join != join
     and inner.any(member => member is not :group(_, _) and siblings.has(member))
+}
+
+// `(a or b) and (b or a or c)` becomes `a or b`. Of two parts that are alike, the first stays.
+fn without_redundant(join: Join, take parts: List<Query>) -> List<Query> {
+  claim every terms: Set<Text> {
+    group_holds(join, result, terms) == group_holds(join, old parts, terms)
+  }
+
+  claim every part in result { (old parts).has(part) }
+
+  var kept = List<Query>()
+  for done, part in take parts {
+    invariant every terms: Set<Text> {
+      group_holds(join, kept, terms) == group_holds(join, (old parts)[..done], terms)
+    }
+
+    // Tags are the commonest parts, and their repeats have already gone.
+    if part is not :term(_) {
+      if kept.any(other => is_redundant(join, part, other)) { continue }
+      kept.retain(other => not is_redundant(join, other, part))
+    }
+
+    kept.push(part)
+  }
+
+  kept
+}
+
+fn is_redundant(join: Join, part: Query, sibling: Query) -> Bool {
+  claim if result {
+    every terms: Set<Text> {
+      holds(part, terms) == holds(sibling, terms) or holds(part, terms) == (join is :all_of)
+    }
+  }
+
+  if part is :group(kind, own) and sibling is :group(other_kind, theirs) {
+    kind != join
+      and kind == other_kind
+      and theirs.all(wanted => own.any(member => is_alike(member, wanted)))
+  } else {
+    is_alike(part, sibling)
+  }
+}
+
+// Whether two simple queries differ only in the order of their groups' parts.
+fn is_alike(a: Query, b: Query) -> Bool {
+  claim if result {
+    every terms: Set<Text> { holds(a, terms) == holds(b, terms) }
+  }
+
+  match a {
+    :term(name) => b is :term(other) and other == name
+    :negated(inner) => b is :negated(other) and is_alike(inner, other)
+    :group(join, parts) => {
+      :group(other_join, others) = b else return false
+      if other_join != join or others.size != parts.size { return false }
+
+      // Searching each list for the other's parts would double the work at every level.
+      var twins = List<Int>()
+      for done, part in parts {
+        invariant twins.size == done and every i, at in twins {
+          0 <= at < others.size
+            and every terms: Set<Text> { holds(parts[i], terms) == holds(others[at], terms) }
+        }
+
+        twins.push(others.find_where(other => is_alike(part, other)) else return false)
+      }
+
+      for at in 0..others.size {
+        if not twins.has(at) { return false }
+      }
+
+      true
+    }
+  }
 }

@@ -110,3 +110,12 @@ test "no group is left beside one that it has all the parts of" (
   expect is_in_written_order(simplified, original) and simplify(simplified) == simplified
   for tags in every_tag_set() { expect simplified.matches(tags) == original.matches(tags) }
 }
+
+test "two deep groups are compared quickly" {
+  var deep = Query.term("a")
+  for i in 0..60 {
+    deep = :group(if i % 2 == 0 { :all_of } else { :any_of }, [:term("t{i}"), deep])
+  }
+
+  expect simplify(:group(:all_of, [deep, mirrored(deep)])) == deep
+}
