@@ -48,7 +48,7 @@ def fill(owner):
 
 
 def rename_all(owner, readers):
-    """Gives each article a new title, and each search a new name."""
+    """Gives each article a new title, and each search a new name. Every other one is sent alone."""
     edits = [
         (owner, "PUT", f"/articles/{article['id']}", {"title": NEW_TITLE, "tags": article["tags"]})
         for page in pages(owner, "/articles")
@@ -60,6 +60,8 @@ def rename_all(owner, readers):
         for search in page
     ]
     assert len(edits) == ARTICLES + READERS * SEARCHES_EACH
+    for *_, body in edits[::2]:
+        del body["tags" if "title" in body else "query"]
     in_parallel(lambda each: call(*each), edits)
 
 
