@@ -286,10 +286,6 @@ fn save_articles(edit articles: Articles, trial: Trial) {
   claim stores_articles(trial, old articles, articles)
 
   for done, article in trial.articles {
-    invariant every id: Text {
-      (articles.row(id) is none) == ((old articles).row(id) is none)
-    }
-
     invariant every i, each in trial.articles {
       articles.row(each.id)
         == some(if i < done { Article { ..each.before, tags: each.tags } } else { each.before })
@@ -306,10 +302,6 @@ fn save_searches(edit searches: Searches, trial: Trial) {
   claim stores_searches(trial, old searches, searches)
 
   for done, search in trial.searches {
-    invariant every id: Text {
-      (searches.row(id) is none) == ((old searches).row(id) is none)
-    }
-
     invariant every i, each in trial.searches {
       searches.row(each.id)
         == some(if i < done { Search { ..each.before, query: each.query } } else { each.before })
@@ -387,10 +379,6 @@ proof fn lists_what_changed(
   require stores_articles(trial, before.articles, after.articles)
   claim every id: Text {
     is_listed_if_changed(id, search.before.query, search.query, notice, bulletin, before, after)
-  }
-
-  prove every at: Int {
-    if search.gained.has(at) or search.lost.has(at) { is_gained_or_lost(at, trial.searches) }
   }
 
   lists_by_position(bulletin, notice.gained, trial.articles)

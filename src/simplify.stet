@@ -128,11 +128,7 @@ fn without_redundant(join: Join, take parts: List<Query>) -> List<Query> {
   claim every part in result { (old parts).has(part) }
 
   var kept = List<Query>()
-  for done, part in take parts {
-    invariant every terms: Set<Text> {
-      group_holds(join, kept, terms) == group_holds(join, (old parts)[..done], terms)
-    }
-
+  for part in take parts {
     // Tags are the commonest parts, and their repeats have already gone.
     if part is not :term(_) {
       if kept.any(other => is_redundant(join, part, other)) { continue }

@@ -72,12 +72,6 @@ pub fn plan_for(steps: [Step], state: State) -> Plan {
   }
 
   for tag, _ in fates {
-    invariant every earlier, _ in fates {
-      _rest.has(earlier) or every next in plan.successors(fates, earlier) {
-        state.tags.row(next) is not some(:retired)
-      }
-    }
-
     for next in plan.successors(fates, tag) { state.require_not_retired(next) }
   }
 
