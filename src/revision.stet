@@ -18,6 +18,8 @@ pub fn revise(edit state: State, id: Str, revised: Change, may_drop: Bool) {
     }
   }
 
+  // A stored side only has a meaning beside the steps that name its halves.
+  claim if succeeds { state.changes.row(id) == some(revised) }
   claim if fails { identical(state, old state) }
 
   revision = revision_of(state, id, revised)
