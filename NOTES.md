@@ -1,104 +1,93 @@
 # Notes
 
-## Open questions
-Two of an article's placements may meet in one split that has the halves of only one of them. Should
-that one stay? The ticket says that if two meet and disagree, neither can, so for now both are lost.
-
 ## Rules that must always hold
-1. My saved search returns exactly the same articles after a change, or else the owner was shown it,
-   with exactly the articles that it gains and loses.
+1. After a commit, my saved search returns exactly the same articles, or else the owner was shown it
+   with exactly the articles that it gains and loses. If its query or its results changed, I get a
+   notice with just those articles.
 2. No retired tag survives in an article or a search, or gets back into one.
 3. Nothing is committed while an article matches neither side of a split and nobody has placed it.
-4. Only an owner commits, and what's committed is what they reviewed, all of it or none.
+4. Only an owner commits, and what's committed is what they reviewed, all of it or none. So each
+   search gets the meaning that it had in the reviewed trial.
 5. Simplifying my search never changes which articles it matches.
-6. No other reader sees or changes my saved searches.
-7. Nobody but an owner is told whose someone else's search is.
-8. Once an owner has closed joining, nobody joins until an owner opens it, even by a request that
-   was already under way.
-9. No search gains and loses more articles in total than it would if its retired tags could only be
-   read alike, and a commit gives it the meaning that it had in the reviewed trial.
-10. If a commit changes my search's query or results, I get a notice, with exactly the articles that
-    it gained and lost. They're the ones that the owner reviewed.
-11. Nobody else sees or dismisses my notices.
-12. My notice stays as it was made, until I dismiss it, its search is deleted, or the limit of five
-    pushes it out.
-13. A commit keeps every title and search name as it was last saved, and never puts back the one
-    that was reviewed.
-14. My notice has the name that my search had at the commit.
-15. Sending only a new name or title never changes my search's query or an article's tags.
-16. A revision never deletes a placement unless I've said that it may, and never moves one to a half
+6. No search gains and loses more articles in total than it would if its retired tags could only be
+   read alike.
+7. No other reader sees or changes my saved searches, and nobody else but an owner is told that
+   they're mine. Nobody else at all sees or dismisses my notices.
+8. My notice stays as it was made, until I dismiss it, its search is deleted, or the limit of five
+   pushes it out.
+9. A commit keeps every title and search name as it was last saved, and never puts back the one that
+   was reviewed. My notice has that name too.
+10. Sending only a new name or title never changes my search's query or an article's tags.
+11. A revision never deletes a placement unless I've said that it may, and never moves one to a half
     that I didn't choose.
-17. There's always an owner.
+12. Once an owner has closed joining, nobody joins until an owner opens it, even by a request that
+    was already under way.
+13. There's always an owner.
 
 ## Other rules
-The owner has settled these:
-- An article that matches both sides of a split takes both halves.
-- A condition sees the article's tags before the change, and the whole words of its title.
-- A retired name is never used again.
-- An owner may commit their own change.
-- A change that would make over 10,000 tags, counting retired ones, or write too much, is refused
-  only at its commit. Its notices mustn't be what makes it too large, so the limit is 1 GiB.
-- A commit leaves one notice for each search whose query or results it changes, and for no other.
-  They're saved with it, all or none. A trial or a refused commit leaves none, and nor did the
-  commits from before there were notices.
-- A notice shows nothing of its change but the time and `because`. That has each tag that was split,
-  retired or merged into another, if `before` names it or `after` names one of its successors.
-- A notice may name retired tags. Only the titles of its articles are read afresh, and a title is
-  null if no article now has that id.
-- A search keeps five notices at most. A sixth pushes out the oldest of the other five that gained
-  and lost nothing, or else the oldest. They're all deleted with the search.
-- Someone else's notice gets the same 404 as an unknown id, even for an owner. Dismissing one
-  changes no search and voids no review.
-- A page of a trial's searches ends early once it has 100,000 gains and losses, or as many entries
-  of `because`.
-- A review stays valid when an article is saved with a new title and the same tags, or a search with
-  a new name and the same query. A trial shows the present ones. But a new title does void a review
-  if it changes the tags that its article would get, or whether it's unplaced.
 
-The rest:
+### Changes
 - A change's steps all happen at once. A tag is merged, split or retired by one step at most, and
   nothing may lead to a tag that the change retires.
 - A merge or a split may lead to a new name or to an active tag. A split may keep the old name for
   one half. New names join the vocabulary at the commit, even if no article takes them.
+- A retired name is never used again.
+- Several changes may be open. One that names a tag which has since been retired has to be revised.
+- Any librarian may revise any open change. Its author stays whoever submitted it, and a revision
+  that sends no note leaves it with an empty one.
+- An owner may commit their own change.
+- A committed change keeps its steps, who committed it, when, and its totals.
+
+### Splits and placements
+- A condition sees the tags that the article had before the change.
+- An article that matches both sides of a split takes both halves. Until one that matches neither is
+  placed, the trial shows it with neither half.
+- A placement overrules the conditions. It lasts until its article or change is deleted, or a
+  revision with `drop_placements` can't keep it. While its article doesn't have the split tag, it's
+  still listed, but does nothing.
+- A placement is one article's choice in one split, so `placements_lost` may count an article
+  several times.
+- Two placements that meet in one split and agree become one, and neither counts as lost. If the
+  split has the halves of only one of them, they disagree, and both are lost.
+- A placement follows its split's tag through merges, but not its halves' names. So if another
+  commit renames a half, the placements in that half can't stay.
+
+### Rewritten searches
 - A search is rewritten and simplified only if it names a tag that's merged, split or retired.
-- A group under a `not` is dropped as a repeat only if an earlier `not` beside it has just the same
-  parts, in any order.
-- A tag that's retired with no successor is read as being on no article, so `legacy or billing`
-  becomes `billing`. A reading that puts any such tag on every article counts only if it keeps an
-  article that would otherwise be lost, and doesn't leave just `true`. It may leave a longer query
-  that matches everything.
-- If a search names two or three such tags, each may be read by itself. Four or more are read alike.
 - A search takes the reading that gains and loses the fewest articles in total. A tie goes to the
   one that puts no tag on every article, then to the one that puts all of them there, then to the
   one that puts the fewest, and then to the one whose sorted list of those tags comes first.
-- Until an article is placed, the trial shows it with neither half.
-- A placement overrules the conditions. It lasts until its article or change is deleted, or a
-  revision with `drop_placements` can't keep it.
-- A placement is one article's choice in one split, so `placements_lost` may count an article
-  several times. Two that meet in one split and agree become one, and neither counts as lost.
-- A placement follows its split's tag through merges, but not its halves' names. So if another
-  commit renames a half, the placements in that half can't stay.
+- A reading that puts a tag on every article may leave a longer query than `true` that matches
+  everything.
+- A group under a `not` is dropped as a repeat only if an earlier `not` beside it has just the same
+  parts, in any order.
+
+### Trials and reviews
 - A review is void once any of these is different: a tag's successors; which articles are retagged,
   unplaced, gained or lost, or their tags before or after; or which searches are affected or read a
   retired tag as on every article, or their queries before or after. Other edits leave it valid,
   even new conditions that treat every article as the old ones did.
-- A commit changes only the tags of articles, and the queries and notices of searches.
-- Several changes may be open. One that names a tag which has since been retired has to be revised.
-- Any librarian may revise any open change. Its author stays whoever submitted it.
-- A committed change keeps its steps, who committed it, when, and its totals.
-- Staff see a search's name and query in a trial. An owner also sees its `reader`, which is null for
-  a librarian, even on their own search, and for someone who stopped being an owner while they sent
-  the request.
-- Joining is open until an owner closes it, also on data from before it could be closed. Opening or
-  closing it voids no review.
+- Staff see a search's name and query in a trial. Its `reader` is null for a librarian even on their
+  own search, and for someone who stopped being an owner while they sent the request.
+- A page of a trial's searches ends early once it has 100,000 gains and losses, or as many entries
+  of `because`.
+
+### Notices
+- A notice shows nothing of its change but the time and `because`. It may name retired tags.
+- A search's sixth notice pushes out the oldest of the other five that gained and lost nothing, or
+  else the oldest.
+- Someone else's notice gets the same 404 as an unknown id, even for an owner.
+
+### Members
 - While joining is closed, a join with a bad name or password still gets 400, and one with a name
   that's taken 409. Members still log in and work, and `OWNER_NAME` still makes its account.
-- The `/members` routes give each member's number of `searches`. The reply to a login is the same
-  for every role, and doesn't.
 - An owner can't change their own role or delete their own account, even by a request that began
-  before they were one. A member's searches are deleted with their account. An owner's removal waits
-  for that before it answers, for up to 30 s.
+  before they were one.
+- A member's searches are deleted with their account. An owner's removal waits for that before it
+  answers, for up to 30 s.
 - Ten minutes after logging in, a member has to send `{password}` to delete their account.
+
+### What may be sent
 - A tag's name is 1 to 40 of a-z, 0-9, `-` and `_`, and not a keyword of queries. An article's id is
   1 to 80 letters, digits, `-` and `_`.
 - An article is sent with at most 20 tags and a title of 300 bytes. A query is sent with at most 64
@@ -107,3 +96,5 @@ The rest:
   in a request of up to 64 KiB. Any other edit has to fit the limits.
 - `tags` or `query` may be left out of a `PUT`, but a null gets 400.
 - A reader has at most 100 searches. A change is at most 256 KiB as it's sent.
+- A change that would make over 10,000 tags, counting retired ones, or write over 1 GiB, is refused
+  only at its commit. Its notices mustn't be what makes it too large.
