@@ -3,20 +3,19 @@ import json
 import tasks
 import server/access_test { Customer }
 import server/request_search
-import server/scenarios { Reply, TestClient, anonymous, becomes_true, day, kill, start, wait }
+import server/scenarios { Reply, TestClient, anonymous, day, kill, start, wait }
 import server/two_worlds
-import ./clients {
-  add_tags, commit, review, place, split, change_body, make_librarian, merge, retire, submit,
-  column, results, save_search, search_body, put_article, log_in, log_in_as_owner, owner_settings,
-  role_path, sign_up, ask_to_join, set_joining, member_id, commit_steps, retitle, revise_and_drop,
-}
 import ./model { Action, Center, Choice, Draft, Rule, Step, Word }
 import ./report { SearchReport }
 import ./samples { Shape }
+import ./scenes/clients {
+  add_tags, ask_to_join, change_body, column, commit, commit_steps, log_in, log_in_as_owner,
+  make_librarian, member_id, merge, place, put_article, results, retire, retitle, review,
+  revise_and_drop, role_path, save_search, search_body, set_joining, sign_up, split, submit,
+  with_server,
+}
 
 with scenarios
-
-fn with_server(scenario: fn()) { scenarios.run(main, settings: owner_settings, scenario) }
 
 test "staff add a tag once, and it survives a crash" {
   with_server(() => {
@@ -357,6 +356,7 @@ test "an article and a search that a split takes past their limits can still be 
 }
 
 type TagSize = Int where 4 <= it <= 40
+
 type TagCount = Int where 1 <= it <= 32
 
 test "whatever commits leave can be sent back as it's shown, and is then the same" (

@@ -1,7 +1,7 @@
 // A plain version of a change, written from SPEC.md and NOTES.md. It calls none of the service's
 // code.
 import json
-import ./clients
+import ./scenes/clients
 import ./query { Join }
 import ./samples { Letter, Shape }
 

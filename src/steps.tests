@@ -1,4 +1,4 @@
-import ./clients { merge, retire, split }
+import ./scenes/clients { merge, retire, split }
 
 // Returns "ok", or the refusal's code and the tag or field that it's about.
 fn verdict(steps: [Text]) -> Text {

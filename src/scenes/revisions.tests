@@ -1,16 +1,13 @@
-// These tests run the real server, and revise a change whose articles have been placed.
+// Revising a change whose articles have been placed.
 import json
 import server/scenarios { Reply, TestClient, kill, start }
+import ../model { Halves }
 import ./clients {
-  add_tags, change_body, column, commit, commit_steps, log_in_as_owner, merge, owner_settings,
-  place, put_article, retire, review, revise_and_drop, split, submit,
+  add_tags, change_body, column, commit, commit_steps, log_in_as_owner, merge, place, put_article,
+  retire, review, revise_and_drop, split, submit, with_server,
 }
-import ./main
-import ./model { Halves }
 
 with scenarios
-
-fn with_server(scenario: fn()) { scenarios.run(main.main, settings: owner_settings, scenario) }
 
 fn by_title(tag: Str, refunds: Str = "refunds") -> Text {
   split(tag, refunds, "title:refund", "invoices", "title:invoice")

@@ -1,8 +1,13 @@
-// The people who call the server in its scenario tests.
+// The tests in this folder run the real server on a simulated network, disk and clock. This starts
+// it, and has the people who call it.
 import json
 import server/scenarios { Reply, TestClient, anonymous, as_user }
+import ../main
 
-pub const owner_settings: List<Text> = ["OWNER_NAME=olive", "OWNER_PASSWORD=olive password"]
+// Runs a scene on a fresh server, where Olive is the only owner.
+pub fn with_server(scene: fn()) {
+  scenarios.run(main.main, settings: ["OWNER_NAME=olive", "OWNER_PASSWORD=olive password"], scene)
+}
 
 pub fn ask_to_join(name: Str) -> Reply {
   anonymous().post("/join", "name={name}&password={name}+password", :form)

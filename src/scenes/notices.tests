@@ -1,17 +1,14 @@
-// These tests run the real server, as those in main.tests do.
+// The notices that a commit leaves, and how their readers see and dismiss them.
 import json
 import tasks
 import server/scenarios { Reply, TestClient, anonymous, becomes_true, kill, start }
+import ../notice_routes { NoticeView }
 import ./clients {
-  add_tags, column, commit, log_in_as_owner, make_librarian, merge, owner_settings, place,
-  put_article, retire, review, save_search, search_body, sign_up, split, submit, commit_steps,
-  member_id,
+  add_tags, column, commit, commit_steps, log_in_as_owner, make_librarian, member_id, merge, place,
+  put_article, retire, review, save_search, search_body, sign_up, split, submit, with_server,
 }
-import ./main
 
 with scenarios
-
-fn with_server(scenario: fn()) { scenarios.run(main.main, settings: owner_settings, scenario) }
 
 // Ann has saved the first five searches, and Bo the sixth.
 data Example {
@@ -49,7 +46,7 @@ fn committed_example() -> Example {
 
 const merged = `[{"tag":"help","into":["faq"]},{"tag":"questions","into":["faq"]}]`
 
-data NoticePage is Json { items: List<NoticeView>, next: Text? }
+data NoticePage is json.Json { items: List<NoticeView>, next: Text? }
 
 fn notices_on(page: Reply) -> List<NoticeView> { json.decode_strict<NoticePage>(page.body).items }
 

@@ -1,15 +1,12 @@
-// These tests run the real server, and edit titles and names around a review and its commit.
+// Editing an article's title or a search's name, around a review and its commit.
 import tasks
 import server/scenarios { TestClient, kill, start }
 import ./clients {
-  add_tags, column, commit, log_in_as_owner, merge, owner_settings, place, put_article, retire,
-  review, search_body, sign_up, split, submit, commit_steps, results, retitle, save_search,
+  add_tags, column, commit, commit_steps, log_in_as_owner, merge, place, put_article, results,
+  retire, retitle, review, save_search, search_body, sign_up, split, submit, with_server,
 }
-import ./main
 
 with scenarios
-
-fn with_server(scenario: fn()) { scenarios.run(main.main, settings: owner_settings, scenario) }
 
 // `searches` are the paths of the reader's searches, which are all named "Mine".
 data Example { olive: TestClient, reader: TestClient, searches: List<Text> }
