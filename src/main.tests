@@ -6,158 +6,20 @@ import server/request_search
 import server/scenarios { Reply, TestClient, anonymous, day, kill, start, wait }
 import server/two_worlds
 import ./model { Action, Center, Choice, Draft, Rule, Step, Word }
-import ./report { SearchReport }
 import ./samples { Shape }
 import ./scenes/clients {
-  add_tags, ask_to_join, change_body, column, commit, commit_steps, log_in, log_in_as_owner,
-  make_librarian, member_id, merge, place, put_article, results, retire, retitle, review,
-  revise_and_drop, role_path, save_search, search_body, set_joining, sign_up, split, submit,
-  with_server,
+  AffectedPage, add_tags, ask_to_join, change_body, column, commit, commit_steps, everything,
+  log_in, log_in_as_owner, make_librarian, member_id, merge, place, put_article, results, retire,
+  retitle, review, revise_and_drop, role_path, save_search, search_body, set_joining, sign_up,
+  split, submit, texts_at, unplaced, with_server,
 }
+import ./scenes/examples { HelpCenter, retire_two_tags, set_up_help_center }
 
 with scenarios
 
-test "staff add a tag once, and it survives a crash" {
-  with_server(() => {
-    (olive, ann) = (log_in_as_owner(), sign_up("ann"))
-    expect olive.post("/tags", `{"name":"billing"}`).status() == 201
-    expect olive.post("/tags", `{"name":"billing"}`).text_at("error") == "tag_exists"
-    expect olive.post("/tags", `{"name":"and"}`).status() == 400
-    expect ann.post("/tags", `{"name":"mine"}`).status() == 403
-    expect anonymous().get("/tags").status() == 401
-
-    kill()
-    start([])
-    expect ann.get("/tags").body == `{"active":["billing"],"retired":[]}`
-  })
-}
-
-test "staff keep articles, whose tags have to be in the vocabulary" {
-  with_server(() => {
-    (olive, ann) = (log_in_as_owner(), sign_up("ann"))
-    add_tags(olive, "billing faq")
-    expect put_article(olive, "pay", "Paying", "faq billing faq").status() == 201
-    expect ann.get("/articles/pay").body == `{"id":"pay","title":"Paying","tags":["billing","faq"]}`
-    expect put_article(olive, "pay", "How to pay", "").status() == 200
-    expect put_article(ann, "pay", "Mine", "").status() == 403
-    expect put_article(olive, "a.b", "Odd", "").status() == 404
-    expect put_article(olive, "pay", "Paying", "biling").body
-      == `{"error":"unknown_tag","message":"there's no tag named biling","tag":"biling"}`
-
-    expect put_article(olive, "quit", "Leaving", "faq").status() == 201
-    first = ann.get("/articles?limit=1")
-    expect first.text_at("items.0.title") == "How to pay"
-    expect ann.get("/articles?from={first.text_at("next")}").text_at("items.0.id") == "quit"
-
-    expect olive.delete("/articles/pay").status() == 204
-    expect olive.delete("/articles/pay").status() == 404
-    expect ann.get("/articles/pay").status() == 404
-  })
-}
-
-test "a reader saves a search, runs it, edits it and deletes it" {
-  with_server(() => {
-    (olive, ann) = (log_in_as_owner(), sign_up("ann"))
-    add_tags(olive, "billing faq")
-    _ = put_article(olive, "pay", "Paying", "billing faq")
-    _ = put_article(olive, "refund", "Refunds", "billing")
-    id = save_search(ann, "Billing AND (NOT faq)")
-    expect ann.get("/searches/{id}").text_at("query") == "billing and not faq"
-    expect results(ann, id) == "refund"
-
-    expect ann.put("/searches/{id}", search_body("billing")).status() == 200
-    expect results(ann, id) == "pay refund"
-    expect column(ann.get("/searches"), "query") == "billing"
-    expect column(olive.get("/searches"), "query") == ""
-    expect olive.get("/searches/{id}").status() == 404
-
-    expect ann.delete("/searches/{id}").status() == 204
-    expect ann.get("/searches/{id}/articles").status() == 404
-  })
-}
-
-test "the deepest search survives a split and a restart" {
-  with_server(() => {
-    olive = log_in_as_owner()
-    add_tags(olive, List.filled_by(32, i => "t{i}").join(" "))
-    search = save_search(olive, samples.deepest_query())
-    change = submit(olive, [split("t31", "x", "true", "y", "false")])
-    expect commit(olive, change, review(olive, change)).status() == 200
-
-    kill()
-    start([])
-    expect olive.get("/searches/{search}").text_at("query").contains("t30 and (x or y)")
-  })
-}
-
-test "a deep search can be saved again as it's shown" {
-  with_server(() => {
-    olive = log_in_as_owner()
-    add_tags(olive, "a b")
-    search = save_search(olive, "a or b and (".repeat(6) + "a or b and a" + ")".repeat(6))
-    shown = olive.get("/searches/{search}").text_at("query")
-    expect olive.post("/searches", search_body(shown)).status() == 201
-  })
-}
-
-test "a search is refused if it's malformed or names anything but an active tag" {
-  with_server(() => {
-    ann = sign_up("ann")
-    malformed = ann.post("/searches", search_body("(true"))
-    expect malformed.status() == 400 and malformed.text_at("field") == "query"
-    expect malformed.contains("has a `(` with no `)`")
-    expect ann.post("/searches", search_body("not faq")).text_at("tag") == "faq"
-    expect ann.post("/searches", search_body("title:pay")).text_at("error") == "unknown_tag"
-  })
-}
-
-test "a librarian submits a change, revises it and withdraws it" {
-  with_server(() => {
-    (lee, ann) = (make_librarian("lee"), sign_up("ann"))
-    add_tags(lee, "a b")
-    change = submit(lee, [merge("a b", "c")])
-    expect lee.get(change).json_at("steps.0") == merge("a b", "c")
-    expect ann.get(change).status() == 403
-    expect lee.post("/changes", change_body([])).status() == 400
-    expect lee.post("/changes", change_body([retire("c")])).text_at("error") == "unknown_tag"
-
-    expect lee.put(change, change_body([retire("a"), retire("a")])).status() == 400
-    expect lee.put(change, change_body([retire("a")])).status() == 200
-    expect lee.get("/changes").json_at("items.0.steps.0") == retire("a")
-    expect lee.get("/tags").body == `{"active":["a","b"],"retired":[]}`
-
-    expect lee.delete(change).status() == 204
-    expect lee.get(change).status() == 404
-  })
-}
-
-// A small help center, and a change that merges, splits and retires its tags.
-data Example { lee: TestClient, ann: TestClient, change: Text, searches: List<Text> }
-
-fn set_up_example() -> Example {
-  (lee, ann) = (make_librarian("lee"), sign_up("ann"))
-  add_tags(lee, "billing faq questions legacy mobile")
-  _ = put_article(lee, "app", "The app", "mobile questions legacy")
-  _ = put_article(lee, "invoice", "Reading an invoice", "billing faq")
-  _ = put_article(lee, "plain", "About us", "")
-  _ = put_article(lee, "refund", "Getting a refund", "billing")
-  _ = put_article(lee, "tax", "Sales tax", "billing")
-  queries: List<Str> = [
-    "billing", "faq", "faq or questions", "mobile and legacy", "legacy", "mobile",
-  ]
-  searches = queries.map(query => save_search(ann, query))
-  change = submit(lee, [
-    merge("questions", "faq"),
-    split("billing", "invoices", "title:invoice", "refunds", "title:refund"),
-    retire("legacy"),
-  ])
-
-  Example { lee, ann, change, searches }
-}
-
 test "a trial shows what a change would do, and changes nothing" {
   with_server(() => {
-    Example { lee, ann, change, searches } = set_up_example()
+    HelpCenter { lee, ann, change, searches } = set_up_help_center()
     summary = lee.get("{change}/trial")
     expect summary.json_at("retired_tags") == `["billing","legacy","questions"]`
     expect summary.json_at("new_tags") == `["invoices","refunds"]`
@@ -213,7 +75,7 @@ test "a rewritten search doesn't keep the repeats that the change made" {
 
 test "a trial's lists come in pages" {
   with_server(() => {
-    Example { lee, change, .. } = set_up_example()
+    HelpCenter { lee, change, .. } = set_up_help_center()
     for (list, field, first, rest) in [
       ("affected", "before", "billing faq", "legacy"),
       ("retagged", "id", "app invoice", "refund tax"),
@@ -254,52 +116,9 @@ test "every affected search is listed, though pages end early" {
   })
 }
 
-data AffectedPage is json.Json { review: Text, items: List<SearchReport>, next: Text? }
-
-fn unplaced(staff: TestClient, change: Str) -> Text {
-  column(staff.get("{change}/trial/unplaced"), "id")
-}
-
-test "an article is placed in one or both halves of a split that applies to it" {
-  with_server(() => {
-    Example { lee, ann, change, .. } = set_up_example()
-    expect place(ann, change, "tax", "billing", "invoices").status() == 403
-    expect place(lee, change, "nothing", "billing", "invoices").status() == 404
-    expect place(lee, change, "plain", "billing", "invoices").text_at("error") == "cannot_place"
-    expect place(lee, change, "app", "mobile", "invoices").text_at("error") == "cannot_place"
-    for into in ["", "faq", "invoices faq"] {
-      expect place(lee, change, "tax", "billing", into).text_at("error") == "cannot_place"
-    }
-
-    expect unplaced(lee, change) == "tax"
-    expect place(lee, change, "tax", "billing", "refunds invoices").status() == 204
-    expect unplaced(lee, change) == ""
-    expect column(lee.get("{change}/trial/affected"), "before") == "faq legacy"
-    expect lee.get("{change}/placements").json_at("items")
-      == `[{"article":"tax","into":{"billing":["invoices","refunds"]}}]`
-
-    expect lee.delete("{change}/placements/tax/billing").status() == 204
-    expect lee.delete("{change}/placements/tax/billing").status() == 404
-    expect unplaced(lee, change) == "tax"
-  })
-}
-
-test "a placement outlasts new conditions, but not its article" {
-  with_server(() => {
-    Example { lee, change, .. } = set_up_example()
-    _ = place(lee, change, "tax", "billing", "invoices")
-    _ = lee.put(change, change_body([split("billing", "invoices", "faq", "refunds", "false")]))
-    expect unplaced(lee, change) == "refund"
-
-    _ = lee.delete("/articles/tax")
-    _ = put_article(lee, "tax", "Another article", "billing")
-    expect unplaced(lee, change) == "refund tax"
-  })
-}
-
 test "an owner commits a change once its articles are placed" {
   with_server(() => {
-    Example { lee, ann, change, searches } = set_up_example()
+    HelpCenter { lee, ann, change, searches } = set_up_help_center()
     olive = log_in_as_owner()
     expect commit(olive, change, review(olive, change)).text_at("error") == "unplaced_articles"
     _ = place(lee, change, "tax", "billing", "invoices")
@@ -330,79 +149,6 @@ test "an owner commits a change once its articles are placed" {
   })
 }
 
-test "an article and a search that a split takes past their limits can still be renamed" {
-  with_server(() => {
-    olive = log_in_as_owner()
-    tags = List.filled_by(32, i => "t{i}")
-    add_tags(olive, tags.join(" "))
-    _ = put_article(olive, "pay", "Paying", tags[..20].join(" "))
-    search = "/searches/" + save_search(olive, tags.join(" or "))
-    change = submit(olive, [split("t0", "x", "true", "y", "true")])
-    expect commit(olive, change, review(olive, change)).status() == 200
-
-    held = texts_at(olive.get("/articles/pay"), "tags").join(" ")
-    expect put_article(olive, "pay", "How to pay", held).status() == 200
-    query = olive.get(search).text_at("query")
-    renamed = json.object().put("name", "Money").put("query", query).finish()
-    expect olive.put(search, renamed).status() == 200
-
-    // Nobody can take them further past by hand, or start another that's as large.
-    expect put_article(olive, "pay", "Paying", "{held} t31").text_at("field") == "tags"
-    expect put_article(olive, "copy", "Paying", held).text_at("field") == "tags"
-    expect olive.put(search, search_body("{query} or t31")).text_at("field") == "query"
-    expect olive.post("/searches", renamed).text_at("field") == "query"
-    expect olive.put(search, search_body("x" + " ".repeat(2000))).text_at("field") == "query"
-  })
-}
-
-type TagSize = Int where 4 <= it <= 40
-
-type TagCount = Int where 1 <= it <= 32
-
-test "whatever commits leave can be sent back as it's shown, and is then the same" (
-  size: TagSize,
-  split_counts: [TagCount; 2],
-) {
-  set_time_limit(120s)
-  with_server(() => {
-    olive = log_in_as_owner()
-    tags = List.filled_by(32, i => "t{i}".pad_end(size, '-'))
-    add_tags(olive, tags.join(" "))
-    _ = put_article(olive, "pay", "Paying", tags[..20].join(" "))
-    search = "/searches/" + save_search(olive, "not " + tags.join(" and "))
-    for round, count in split_counts {
-      change = submit(olive, List.filled_by(count, i => {
-        split(tags[i], tags[i], "true", "{round}-{i}".pad_end(size, '-'), "true")
-      }))
-
-      expect commit(olive, change, review(olive, change)).status() == 200
-
-      (before, held) = (everything(olive), texts_at(olive.get("/articles/pay"), "tags"))
-      expect put_article(olive, "pay", "Paying", held.join(" ")).status() == 200
-      expect olive.put(search, search_body(olive.get(search).text_at("query"))).status() == 200
-      expect everything(olive) == before
-    }
-  })
-}
-
-test "a retired tag can't get back in" {
-  with_server(() => {
-    Example { lee, ann, change, .. } = set_up_example()
-    (olive, other) = (log_in_as_owner(), submit(lee, [retire("legacy")]))
-    reviewed = review(olive, change)
-    expect commit(olive, other, review(olive, other)).status() == 200
-    for refused in [
-      lee.post("/tags", `{"name":"legacy"}`),
-      put_article(lee, "app", "The app", "legacy"),
-      ann.post("/searches", search_body("not legacy")),
-      lee.post("/changes", change_body([merge("faq", "legacy")])),
-      commit(olive, change, reviewed),
-    ] {
-      expect refused.text_at("error") == "retired_tag"
-    }
-  })
-}
-
 type Edit =
   | placement
   | steps
@@ -416,7 +162,7 @@ type Edit =
 test "a review is void once its outcome changes, and not before" {
   made = each(Edit.all)
   with_server(() => {
-    Example { lee, ann, change, searches } = set_up_example()
+    HelpCenter { lee, ann, change, searches } = set_up_help_center()
     olive = log_in_as_owner()
     _ = place(lee, change, "tax", "billing", "invoices")
     reviewed = review(olive, change)
@@ -463,14 +209,6 @@ test "a review is void once a search would be rewritten in another way" {
   })
 }
 
-// Saves a search that needs one retired tag and leaves out another. Returns it, and the change.
-fn retire_two_tags(owner: TestClient) -> (Text, Text) {
-  add_tags(owner, "billing old legacy beta draft")
-  for id in ["a", "b"] { _ = put_article(owner, id, "Paying", "billing old") }
-  search = save_search(owner, "billing and old and not legacy")
-  (search, submit(owner, "old legacy beta draft".words().map(tag => retire(tag))))
-}
-
 test "a search that needs one retired tag and leaves out another keeps its articles" {
   with_server(() => {
     olive = log_in_as_owner()
@@ -499,7 +237,7 @@ test "a review is void once a search's retired tags would no longer be read apar
 // `simulate` runs this many times, with the server's tasks in a different order each time.
 test "edits that race a commit are either reviewed or refused" {
   with_server(() => {
-    Example { lee, ann, change, .. } = set_up_example()
+    HelpCenter { lee, ann, change, .. } = set_up_help_center()
     olive = log_in_as_owner()
     _ = place(lee, change, "tax", "billing", "invoices")
     reviewed = review(olive, change)
@@ -573,7 +311,7 @@ test "of two changes that race to merge tags into each other, just one is commit
 // sync, at each write and sync in turn.
 test "whatever fails, a commit is saved whole or not at all" {
   with_server(() => {
-    Example { lee, ann, change, .. } = set_up_example()
+    HelpCenter { lee, ann, change, .. } = set_up_help_center()
     olive = log_in_as_owner().with_header("idempotency-key", "the commit")
     _ = place(lee, change, "tax", "billing", "invoices")
     (reviewed, before) = (review(olive, change), everything(ann))
@@ -588,12 +326,6 @@ test "whatever fails, a commit is saved whole or not at all" {
     expect after != before and seen == if is_saved { after } else { before }
   })
 }
-
-fn everything(reader: TestClient) -> List<Text> {
-  ["/tags", "/articles", "/searches", "/notices"].map(path => reader.get(path).body)
-}
-
-fn texts_at(reply: Reply, path: Str) -> List<Text> { json.decode<List<Text>>(reply.json_at(path)) }
 
 fn found_by(reader: TestClient, search: Str) -> List<Text> {
   results(reader, search).words().map<Text>(id => id)
@@ -864,7 +596,7 @@ test "an owner is shown how many searches each member has" {
 
 test "a trial tells an owner whose each search is, and tells a librarian nothing of it" {
   with_server(() => {
-    Example { lee, change, .. } = set_up_example()
+    HelpCenter { lee, change, .. } = set_up_help_center()
     _ = save_search(lee, "legacy")
     (olive, ann_id, lee_id) = (log_in_as_owner(), member_id("ann"), member_id("lee"))
     for (list, count) in [("affected", 3), ("rewritten", 4)] {
@@ -905,7 +637,7 @@ test "an owner who loses the role while sending a request isn't told whose a sea
 
 test "an owner removes a reader, whose searches go too" {
   with_server(() => {
-    Example { lee, ann, change, .. } = set_up_example()
+    HelpCenter { lee, ann, change, .. } = set_up_help_center()
     (olive, member) = (log_in_as_owner(), role_path("ann").trim_suffix("/role"))
     expect lee.delete(member).status() == 403
     expect olive.delete(role_path("olive").trim_suffix("/role")).text_at("error") == "own_account"

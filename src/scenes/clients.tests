@@ -3,6 +3,7 @@
 import json
 import server/scenarios { Reply, TestClient, anonymous, as_user }
 import ../main
+import ../report { SearchReport }
 
 // Runs a scene on a fresh server, where Olive is the only owner.
 pub fn with_server(scene: fn()) {
@@ -123,4 +124,18 @@ pub fn commit(owner: TestClient, change: Str, reviewed: Str) -> Reply {
 pub fn commit_steps(owner: TestClient, steps: [Text]) {
   change = submit(owner, steps)
   expect commit(owner, change, review(owner, change)).status() == 200
+}
+
+pub fn unplaced(staff: TestClient, change: Str) -> Text {
+  column(staff.get("{change}/trial/unplaced"), "id")
+}
+
+pub data AffectedPage is json.Json { review: Text, items: List<SearchReport>, next: Text? }
+
+pub fn everything(reader: TestClient) -> List<Text> {
+  ["/tags", "/articles", "/searches", "/notices"].map(path => reader.get(path).body)
+}
+
+pub fn texts_at(reply: Reply, path: Str) -> List<Text> {
+  json.decode<List<Text>>(reply.json_at(path))
 }
