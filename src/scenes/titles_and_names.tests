@@ -1,10 +1,14 @@
 // Editing an article's title or a search's name, around a review and its commit.
+import json
 import tasks
 import server/scenarios { TestClient, kill, start }
+import ../model { Action, Draft, Word }
+import ../samples { Shape }
 import ./clients {
   add_tags, column, commit, commit_steps, log_in_as_owner, merge, place, put_article, results,
   retire, retitle, review, save_search, search_body, sign_up, split, submit, with_server,
 }
+import ./against_model { Round, expect_stored, place_papers, propose, set_up_center }
 
 with scenarios
 
@@ -279,5 +283,89 @@ test "a new title that leaves an article unplaced voids the review, though its t
 
     expect place(olive, change, "a", "billing", "billing").status() == 204
     expect commit(olive, change, before.text_at("review")).status() == 200
+  })
+}
+
+test "a review outlasts any new names, and any new titles that move no article across a split" (
+  drafts: [Draft; 6],
+  shapes: [Shape; 3],
+  round: Round,
+  sides: (Word, Word),
+  titles: [List<Word>; 6],
+) {
+  set_time_limit(120s)
+  with_server(() => {
+    (olive, ann) = (log_in_as_owner(), sign_up("ann"))
+    center = set_up_center(olive, drafts)
+    queries = shapes.map(shape => model.spelled(model.search_of(shape)))
+    searches = queries.map(query => save_search(ann, query))
+
+    // Few generated steps read a title, so the first one always does.
+    by_title = Action.split(:a, :x, :word(sides.0), :y, :word(sides.1))
+    (change, steps) =
+      propose(olive, center, [by_title] + copy round.actions[..]) else panic("that split is valid")
+    place_papers(olive, change, center, steps, round.choices)
+    reviewed = review(olive, change)
+
+    for i, search in searches {
+      expect ann.put("/searches/{search}", search_body(queries[i], "New")).status() == 200
+    }
+
+    var next = center.after(steps, round.choices)
+    for i, paper in center.papers {
+      retitled = Draft { ..drafts[i], words: titles[i] }.paper()
+      expect put_article(olive, "{i}", retitled.title(), paper.tags.join(" ")).status() == 200
+      if model.objection_to_title(steps, paper, round.choices[i], retitled.words) is some(code) {
+        expect review(olive, change) != reviewed
+        expect commit(olive, change, reviewed).text_at("error") == code
+        _ = put_article(olive, "{i}", paper.title(), paper.tags.join(" "))
+      } else {
+        next.papers[i].words = retitled.words
+      }
+
+      expect review(olive, change) == reviewed
+    }
+
+    expect commit(olive, change, reviewed).status() == 200
+    expect_stored(ann, next)
+    expect column(ann.get("/searches"), "name") == "New New New"
+    expect column(ann.get("/notices"), "name").words().all(name => name == "New")
+  })
+}
+
+test "a new title or name changes nothing else, whatever has been committed" (
+  drafts: [Draft; 6],
+  shapes: [Shape; 3],
+  rounds: [Round; 2],
+  titles: [List<Word>; 6],
+) {
+  set_time_limit(120s)
+  with_server(() => {
+    (olive, ann) = (log_in_as_owner(), sign_up("ann"))
+    var center = set_up_center(olive, drafts)
+    searches = shapes.map(shape => save_search(ann, model.spelled(model.search_of(shape))))
+    for number, round in rounds {
+      if propose(olive, center, round.actions) is some((change, steps)) {
+        place_papers(olive, change, center, steps, round.choices)
+        expect commit(olive, change, review(olive, change)).status() == 200
+        center = center.after(steps, round.choices)
+      }
+
+      (queries, notices) = (column(ann.get("/searches"), "query"), ann.get("/notices").body)
+      for i, edit paper in center.papers {
+        paper.words = Draft { ..drafts[i], words: titles[(i + number) % 6] }.paper().words
+        expect retitle(olive, "{i}", paper.title()).status() == 200
+      }
+
+      for search in searches {
+        body = json.object().put("name", "Name{number}").finish()
+        expect ann.put("/searches/{search}", body).status() == 200
+      }
+
+      expect_stored(ann, center)
+      expect column(ann.get("/searches"), "name") == "Name{number} Name{number} Name{number}"
+      expect column(ann.get("/searches"), "query") == queries
+      expect ann.get("/notices").body == notices
+    }
   })
 }
