@@ -1,10 +1,10 @@
-// These tests run the real server on a simulated network, disk and clock.
+// Tries every route as every kind of caller, with requests that the library generates.
 import json
 import server/access_test { Customer }
 import server/request_search
 import server/scenarios { TestClient, anonymous }
 import server/two_worlds
-import ./scenes/clients {
+import ./clients {
   add_tags, change_body, commit, commit_steps, log_in, log_in_as_owner, merge, place, put_article,
   retire, review, revise_and_drop, role_path, save_search, search_body, sign_up, split, submit,
   with_server,
