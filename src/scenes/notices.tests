@@ -11,7 +11,7 @@ import ./clients {
 with scenarios
 
 // Ann has saved the first five searches, and Bo the sixth.
-data Example {
+data TwoReaders {
   olive: TestClient,
   ann: TestClient,
   bo: TestClient,
@@ -19,7 +19,7 @@ data Example {
   searches: List<Text>,
 }
 
-fn set_up_example() -> Example {
+fn set_up_two_readers() -> TwoReaders {
   (olive, ann, bo) = (log_in_as_owner(), sign_up("ann"), sign_up("bo"))
   add_tags(olive, "billing faq questions help old")
   for (id, tags) in [
@@ -34,14 +34,15 @@ fn set_up_example() -> Example {
   queries: List<Str> = ["faq", "billing and not faq", "old", "billing", "questions or faq or help"]
   searches = queries.map(query => save_search(ann, query)) + [save_search(bo, "questions")]
   change = submit(olive, [merge("questions help faq", "faq"), retire("old")])
-  Example { olive, ann, bo, change, searches }
+  TwoReaders { olive, ann, bo, change, searches }
 }
 
-fn committed_example() -> Example {
-  example = set_up_example()
-  Example { olive, change, .. } = example
+// The same, once the change is committed.
+fn notify_two_readers() -> TwoReaders {
+  readers = set_up_two_readers()
+  TwoReaders { olive, change, .. } = readers
   expect commit(olive, change, review(olive, change)).status() == 200
-  example
+  readers
 }
 
 const merged = `[{"tag":"help","into":["faq"]},{"tag":"questions","into":["faq"]}]`
@@ -60,7 +61,7 @@ fn told(page: Reply) -> List<Text> {
 
 test "a commit leaves a notice for each search that it changes, and a trial leaves none" {
   with_server(() => {
-    Example { olive, ann, bo, change, searches } = set_up_example()
+    TwoReaders { olive, ann, bo, change, searches } = set_up_two_readers()
     (affected, rewritten) =
       (olive.get("{change}/trial/affected"), olive.get("{change}/trial/rewritten"))
     expect commit(olive, change, "another review").text_at("error") == "stale_review"
@@ -93,7 +94,7 @@ test "a commit leaves a notice for each search that it changes, and a trial leav
 
 test "a search that's saved after the review, and isn't affected, gets a notice too" {
   with_server(() => {
-    Example { olive, bo, change, .. } = set_up_example()
+    TwoReaders { olive, bo, change, .. } = set_up_two_readers()
     reviewed = review(olive, change)
     expect bo.post("/searches", search_body("help or questions or faq")).int_at("notices") == 0
     expect commit(olive, change, reviewed).status() == 200
@@ -147,7 +148,7 @@ fn try_routes(caller: TestClient, notice: Str, search: Str) -> List<Reply> {
 test "someone else's notice is refused just as an unknown one is" {
   unknown_id = each("x", "x-y")
   with_server(() => {
-    Example { olive, ann, bo, searches, .. } = committed_example()
+    TwoReaders { olive, ann, bo, searches, .. } = notify_two_readers()
     (notice, search) = (first_notice(bo), "/searches/{searches[5]}")
     for other in [ann, make_librarian("lee"), olive] {
       unknown = try_routes(other, "/notices/{unknown_id}", "/searches/{unknown_id}")
@@ -165,7 +166,7 @@ test "someone else's notice is refused just as an unknown one is" {
 
 test "dismissing notices between pages skips no other, and deleting a search deletes its own" {
   with_server(() => {
-    Example { ann, searches, .. } = committed_example()
+    TwoReaders { ann, searches, .. } = notify_two_readers()
     first = ann.get("/notices?limit=2")
     for notice in notices_on(first) { expect ann.delete("/notices/{notice.id}").status() == 204 }
 
@@ -183,7 +184,7 @@ test "dismissing notices between pages skips no other, and deleting a search del
 
 test "dismissing a notice changes no search and voids no review" {
   with_server(() => {
-    Example { olive, bo, .. } = committed_example()
+    TwoReaders { olive, bo, .. } = notify_two_readers()
     change = submit(olive, [retire("faq")])
     reviewed = review(olive, change)
     expect bo.delete(first_notice(bo)).status() == 204
@@ -194,7 +195,7 @@ test "dismissing a notice changes no search and voids no review" {
 
 test "a notice lists the articles that were gained and lost, in pages" {
   with_server(() => {
-    ann = committed_example().ann
+    ann = notify_two_readers().ann
     notices = notices_on(ann.get("/notices")).map(notice => "/notices/{notice.id}")
     expect notices.map(notice => column(ann.get("{notice}/gained"), "id")) == ["b c", "", "", ""]
     expect notices.map(notice => column(ann.get("{notice}/lost"), "id")) == ["", "b", "d", ""]
@@ -208,7 +209,7 @@ test "a notice lists the articles that were gained and lost, in pages" {
 
 test "later edits, commits and restarts alter nothing in a notice but its articles' titles" {
   with_server(() => {
-    Example { olive, ann, searches, .. } = committed_example()
+    TwoReaders { olive, ann, searches, .. } = notify_two_readers()
     notice = first_notice(ann)
     as_made = ann.get(notice).body
     _ = put_article(olive, "b", "VAT", "billing faq")
@@ -261,7 +262,7 @@ test "a sixth notice pushes out the oldest that gained and lost nothing, or else
 
 test "a notice keeps its articles when the others from its commit are pushed out or dismissed" {
   with_server(() => {
-    Example { olive, ann, bo, searches, .. } = committed_example()
+    TwoReaders { olive, ann, bo, searches, .. } = notify_two_readers()
     lost = "/notices/{ann.get("/searches/{searches[2]}/notices").text_at("items.0.id")}/lost"
     _ = bo.delete(first_notice(bo))
     for i in 0..5 {
@@ -278,7 +279,7 @@ test "a notice keeps its articles when the others from its commit are pushed out
 test "a reader who has notices can leave or be removed, and others keep theirs" {
   leaves = each(true, false)
   with_server(() => {
-    Example { olive, ann, bo, .. } = committed_example()
+    TwoReaders { olive, ann, bo, .. } = notify_two_readers()
     gone = if leaves { ann.delete("/me") } else { olive.delete("/members/{member_id("ann")}") }
     expect gone.status() == 204
 

@@ -13,9 +13,9 @@ import ./against_model { Round, expect_stored, place_papers, propose, set_up_cen
 with scenarios
 
 // `searches` are the paths of the reader's searches, which are all named "Mine".
-data Example { olive: TestClient, reader: TestClient, searches: List<Text> }
+data NamedSearches { olive: TestClient, reader: TestClient, searches: List<Text> }
 
-fn set_up_example(queries: [Str] = ["faq", "old"]) -> Example {
+fn set_up_named_searches(queries: [Str] = ["faq", "old"]) -> NamedSearches {
   (olive, reader) = (log_in_as_owner(), sign_up("reader1"))
   add_tags(olive, "billing faq questions old payments")
   _ = put_article(olive, "a", "Getting a refund", "billing faq")
@@ -26,7 +26,7 @@ fn set_up_example(queries: [Str] = ["faq", "old"]) -> Example {
     "/searches/{reader.post("/searches", search_body(query, "Mine")).text_at("id")}"
   })
 
-  Example { olive, reader, searches }
+  NamedSearches { olive, reader, searches }
 }
 
 // The search for "faq" gains b, and the one for "old" loses c.
@@ -49,7 +49,7 @@ fn expect_still_reviewed(staff: TestClient, change: Str, reviewed: Str) {
 
 test "a review outlasts new titles, which the trial shows and the commit keeps" {
   with_server(() => {
-    Example { olive, reader, searches } = set_up_example()
+    NamedSearches { olive, reader, searches } = set_up_named_searches()
     change = submit_tidying(olive)
     reviewed = review(olive, change)
     expect put_article(olive, "b", "VAT", "questions billing").status() == 200
@@ -66,7 +66,7 @@ test "a review outlasts new titles, which the trial shows and the commit keeps" 
 
 test "a review outlasts a new title for an article that's gained without being retagged" {
   with_server(() => {
-    Example { olive, .. } = set_up_example()
+    NamedSearches { olive, .. } = set_up_named_searches()
     change = submit(olive, [merge("faq", "payments")])
     affected = olive.get("{change}/trial/affected")
     expect affected.json_at("items.0.gained") == `["d"]`
@@ -78,7 +78,7 @@ test "a review outlasts a new title for an article that's gained without being r
 
 test "a review of a split outlasts new titles that leave each article in its half" {
   with_server(() => {
-    Example { olive, .. } = set_up_example()
+    NamedSearches { olive, .. } = set_up_named_searches()
     change = submit_split(olive)
     reviewed = review(olive, change)
     expect put_article(olive, "a", "Getting a refund quickly", "billing faq").status() == 200
@@ -100,7 +100,7 @@ test "a new title that moves an article across a split voids the review, until i
   )
 
   with_server(() => {
-    Example { olive, .. } = set_up_example()
+    NamedSearches { olive, .. } = set_up_named_searches()
     change = submit_split(olive)
     reviewed = review(olive, change)
     expect put_article(olive, "a", title, "billing faq").status() == 200
@@ -117,7 +117,7 @@ test "a new title that moves an article across a split voids the review, until i
 
 test "a review outlasts a search's new name and a restart, and the notice has that name" {
   with_server(() => {
-    Example { olive, reader, searches } = set_up_example()
+    NamedSearches { olive, reader, searches } = set_up_named_searches()
     change = submit_tidying(olive)
     reviewed = review(olive, change)
     expect reader.put(searches[0], search_body("faq", "Common questions")).status() == 200
@@ -135,7 +135,7 @@ test "a review outlasts a search's new name and a restart, and the notice has th
 test "a review outlasts a new name for a search that reads retired tags as on every article" {
   query = "billing and (faq or questions)"
   with_server(() => {
-    Example { olive, reader, searches } = set_up_example([query])
+    NamedSearches { olive, reader, searches } = set_up_named_searches([query])
     change = submit(olive, [retire("faq"), retire("questions")])
     reviewed = review(olive, change)
     expect olive.get("{change}/trial/affected").json_at("items") == "[]"
@@ -153,7 +153,7 @@ test "a review outlasts a new name for a search that reads retired tags as on ev
 
 test "new tags or a new query void a review, though a new title or name is sent with them" {
   with_server(() => {
-    Example { olive, reader, searches } = set_up_example()
+    NamedSearches { olive, reader, searches } = set_up_named_searches()
     change = submit_tidying(olive)
     reviewed = review(olive, change)
     edited = match each("article", "search") {
@@ -169,7 +169,7 @@ test "new tags or a new query void a review, though a new title or name is sent 
 
 test "a title and a name that race a commit neither stop it nor are undone by it" {
   with_server(() => {
-    Example { olive, reader, searches } = set_up_example()
+    NamedSearches { olive, reader, searches } = set_up_named_searches()
     change = submit_tidying(olive)
     reviewed = review(olive, change)
     replies = simulate(only: [], () => tasks.map_index(3, i => match i {
@@ -220,7 +220,7 @@ test "a name or a title that's sent alone keeps what a commit stored" {
 
 test "a name or a title alone makes nothing new, and renames nobody else's search" {
   with_server(() => {
-    Example { olive, reader, searches } = set_up_example()
+    NamedSearches { olive, reader, searches } = set_up_named_searches()
     before = [reader.get("/articles").body, reader.get("/searches").body]
     for (refused, field) in [
       (retitle(olive, "new", "New"), "tags"),
@@ -245,7 +245,7 @@ test "a name or a title alone makes nothing new, and renames nobody else's searc
 
 test "a commit and the lone title and name that race it are all kept, in any order" {
   with_server(() => {
-    Example { olive, reader, searches } = set_up_example(["billing"])
+    NamedSearches { olive, reader, searches } = set_up_named_searches(["billing"])
 
     // The old tags and query would still be accepted after this.
     change = submit(olive, [split("billing", "billing", "faq", "taxes", "not faq")])
