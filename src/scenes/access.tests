@@ -5,9 +5,9 @@ import server/request_search
 import server/scenarios { TestClient, anonymous }
 import server/two_worlds
 import ./clients {
-  add_tags, change_body, commit, commit_steps, log_in, log_in_as_owner, merge, place, put_article,
-  retire, review, revise_and_drop, role_path, save_search, search_body, sign_up, split, submit,
-  with_server,
+  add_tags, change_body, commit, commit_steps, log_in, log_in_as_owner, member_path, merge, place,
+  put_article, retire, review, revise_and_drop, save_search, search_body, set_role, sign_up, split,
+  submit, with_server,
 }
 
 with scenarios
@@ -52,7 +52,7 @@ fn leave_notice(owner: TestClient, reader: TestClient, name: Str) -> Text {
 // A customer is one reader. The tests below find each route by themselves.
 fn set_up_customer(name: Str) -> Customer {
   (reader, spare, olive) = (sign_up(name), log_in(name), log_in_as_owner())
-  _ = olive.put(role_path(name), `{"role":"reader"}`)
+  _ = set_role(olive, member_path(name), "reader")
 
   // The access test makes up its own merges from the tags that are merged here, so none of those is
   // retired. It only finds a pair that works if shared tags come first, and then one of the

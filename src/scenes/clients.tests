@@ -36,8 +36,12 @@ pub fn member_id(name: Str) -> Text {
   panic("nobody has that name")
 }
 
-// The path at which an owner sets this member's role.
-pub fn role_path(name: Str) -> Text { "/members/{member_id(name)}/role" }
+pub fn member_path(name: Str) -> Text { "/members/{member_id(name)}" }
+
+// `member` is a member's path.
+pub fn set_role(owner: TestClient, member: Str, role: Str) -> Reply {
+  owner.put("{member}/role", json.object().put("role", role).finish())
+}
 
 // Here and below, tags are separated by spaces.
 pub fn add_tags(staff: TestClient, tags: Str) {
@@ -75,7 +79,7 @@ pub fn results(reader: TestClient, search: Str) -> Text {
 
 pub fn make_librarian(name: Str) -> TestClient {
   librarian = sign_up(name)
-  expect log_in_as_owner().put(role_path(name), `{"role":"librarian"}`).status() == 200
+  expect set_role(log_in_as_owner(), member_path(name), "librarian").status() == 200
   librarian
 }
 

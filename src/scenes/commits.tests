@@ -2,8 +2,8 @@
 import tasks
 import server/scenarios
 import ./clients {
-  add_tags, change_body, column, commit, everything, log_in_as_owner, merge, place, put_article,
-  results, retire, review, role_path, search_body, sign_up, submit, with_server,
+  add_tags, change_body, column, commit, everything, log_in_as_owner, member_path, merge, place,
+  put_article, results, retire, review, search_body, set_role, sign_up, submit, with_server,
 }
 import ./examples { HelpCenter, set_up_help_center }
 
@@ -102,13 +102,13 @@ test "a search that races a commit never keeps a retired tag" {
 
 test "an owner who loses the role during a commit either commits or is refused" {
   with_server(() => {
-    (olive, pat, role) = (log_in_as_owner(), sign_up("pat"), role_path("pat"))
-    _ = olive.put(role, `{"role":"owner"}`)
+    (olive, pat, pat_path) = (log_in_as_owner(), sign_up("pat"), member_path("pat"))
+    _ = set_role(olive, pat_path, "owner")
     add_tags(olive, "old")
     change = submit(olive, [retire("old")])
     reviewed = review(pat, change)
     statuses = simulate(only: [], () => tasks.map_index(2, i => match i {
-      0 => olive.put(role, `{"role":"librarian"}`).status()
+      0 => set_role(olive, pat_path, "librarian").status()
       else => commit(pat, change, reviewed).status()
     }))
 

@@ -2,8 +2,8 @@
 import json
 import server/scenarios { anonymous, day, wait }
 import ./clients {
-  add_tags, ask_to_join, column, commit, log_in, log_in_as_owner, member_id, put_article, retire,
-  review, role_path, save_search, set_joining, sign_up, submit, with_server,
+  add_tags, ask_to_join, column, commit, log_in, log_in_as_owner, member_id, member_path,
+  put_article, retire, review, save_search, set_joining, set_role, sign_up, submit, with_server,
 }
 import ./examples { HelpCenter, set_up_help_center }
 
@@ -15,16 +15,16 @@ test "only an owner gives out roles, and they apply at once" {
     everyone = olive.get("/members")
     expect everyone.text_at("items.0.role") == "owner"
     expect everyone.text_at("items.1.role") == "reader"
-    (own_role, role) = (role_path("olive"), role_path("lee"))
+    (olive_path, lee_path) = (member_path("olive"), member_path("lee"))
 
-    expect olive.put(role, `{"role":"librarian"}`).text_at("role") == "librarian"
+    expect set_role(olive, lee_path, "librarian").text_at("role") == "librarian"
     expect lee.post("/tags", `{"name":"a"}`).status() == 201
-    expect lee.put(role, `{"role":"owner"}`).status() == 403
-    expect olive.put(role, `{"role":"reader"}`).status() == 200
+    expect set_role(lee, lee_path, "owner").status() == 403
+    expect set_role(olive, lee_path, "reader").status() == 200
     expect lee.post("/tags", `{"name":"b"}`).status() == 403
 
-    expect olive.put(own_role, `{"role":"reader"}`).text_at("error") == "own_role"
-    expect olive.put("/members/nobody/role", `{"role":"reader"}`).status() == 404
+    expect set_role(olive, olive_path, "reader").text_at("error") == "own_role"
+    expect set_role(olive, "/members/nobody", "reader").status() == 404
   })
 }
 
@@ -33,7 +33,7 @@ test "an owner is shown how many searches each member has" {
     (olive, ann, bo) = (log_in_as_owner(), sign_up("ann"), sign_up("bo"))
     searches = [ann, ann, bo].map(reader => save_search(reader, "true"))
     expect column(olive.get("/members"), "searches") == "0 2 1"
-    expect olive.put(role_path("ann"), `{"role":"librarian"}`).int_at("searches") == 2
+    expect set_role(olive, member_path("ann"), "librarian").int_at("searches") == 2
     _ = ann.delete("/searches/{searches[0]}")
     expect column(olive.get("/members"), "searches") == "0 1 1"
   })
@@ -42,9 +42,9 @@ test "an owner is shown how many searches each member has" {
 test "an owner removes a reader, whose searches go too" {
   with_server(() => {
     HelpCenter { lee, ann, change, .. } = set_up_help_center()
-    (olive, member) = (log_in_as_owner(), role_path("ann").trim_suffix("/role"))
+    (olive, member) = (log_in_as_owner(), member_path("ann"))
     expect lee.delete(member).status() == 403
-    expect olive.delete(role_path("olive").trim_suffix("/role")).text_at("error") == "own_account"
+    expect olive.delete(member_path("olive")).text_at("error") == "own_account"
     expect olive.delete(member).status() == 204
     expect olive.delete(member).status() == 404
     expect ann.get("/searches").status() == 401

@@ -4,8 +4,8 @@ import tasks
 import server/scenarios { Reply, TestClient, anonymous, becomes_true, kill, start }
 import ../notice_routes { NoticeView }
 import ./clients {
-  add_tags, column, commit, commit_steps, log_in_as_owner, make_librarian, member_id, merge, place,
-  put_article, retire, review, save_search, search_body, sign_up, split, submit, with_server,
+  add_tags, column, commit, commit_steps, log_in_as_owner, make_librarian, member_path, merge,
+  place, put_article, retire, review, save_search, search_body, sign_up, split, submit, with_server,
 }
 
 with scenarios
@@ -280,7 +280,7 @@ test "a reader who has notices can leave or be removed, and others keep theirs" 
   leaves = each(true, false)
   with_server(() => {
     TwoReaders { olive, ann, bo, .. } = notify_two_readers()
-    gone = if leaves { ann.delete("/me") } else { olive.delete("/members/{member_id("ann")}") }
+    gone = if leaves { ann.delete("/me") } else { olive.delete(member_path("ann")) }
     expect gone.status() == 204
 
     // The rules refuse to delete a search and leave its notices.

@@ -3,8 +3,8 @@ import json
 import tasks
 import server/scenarios { wait }
 import ./clients {
-  AffectedPage, add_tags, column, commit, commit_steps, log_in_as_owner, member_id, merge,
-  put_article, results, review, role_path, save_search, search_body, sign_up, split, submit,
+  AffectedPage, add_tags, column, commit, commit_steps, log_in_as_owner, member_id, member_path,
+  merge, put_article, results, review, save_search, search_body, set_role, sign_up, split, submit,
   with_server,
 }
 import ./examples { HelpCenter, retire_two_tags, set_up_help_center }
@@ -139,8 +139,8 @@ test "a trial tells an owner whose each search is, and tells a librarian nothing
 test "an owner who loses the role while sending a request isn't told whose a search is" {
   (list, is_removed) = (each("affected", "rewritten"), each(false, true))
   with_server(() => {
-    (olive, pat, role) = (log_in_as_owner(), sign_up("pat"), role_path("pat"))
-    _ = olive.put(role, `{"role":"owner"}`)
+    (olive, pat, pat_path) = (log_in_as_owner(), sign_up("pat"), member_path("pat"))
+    _ = set_role(olive, pat_path, "owner")
     (_, change) = retire_two_tags(olive)
     replies = tasks.map_index(2, i => {
       if i == 0 {
@@ -148,11 +148,7 @@ test "an owner who loses the role while sending a request isn't told whose a sea
       }
 
       wait(100ms)
-      _ = if is_removed {
-        olive.delete(role.trim_suffix("/role"))
-      } else {
-        olive.put(role, `{"role":"librarian"}`)
-      }
+      _ = if is_removed { olive.delete(pat_path) } else { set_role(olive, pat_path, "librarian") }
 
       olive.post("/searches", search_body("old"))
     })
