@@ -19,13 +19,17 @@ fn search_for(tag: Str, reader: Str) -> Search {
 
 fn tagged(tag: Text) -> Article { Article { title: "Paying", tags: Set.of([tag]) } }
 
-// Returns whether the rules let Ann make this edit to the example, if she has this rank.
-fn is_allowed(rank: Int, make_edit: fn(edit State)) -> Bool {
-  before = example()
-  var after = copy before, tx = saved_state.fake_tx("ann", Moment.epoch(), rank)
+// Returns whether the rules let a member who has this rank make this edit.
+fn State.allows(self, member: Str, rank: Int, make_edit: fn(edit State)) -> Bool {
+  var after = copy self, tx = saved_state.fake_tx(member, Moment.epoch(), rank)
   make_edit(edit after)
-  saved_state.run_rules(before, after, edit tx)
+  saved_state.run_rules(self, after, edit tx)
   tx.broken_rule is none
+}
+
+// The same, for Ann and the example.
+fn is_allowed(rank: Int, make_edit: fn(edit State)) -> Bool {
+  example().allows("ann", rank, make_edit)
 }
 
 test "only staff change tags" {
@@ -79,15 +83,12 @@ test "each reader's searches have a limit" {
 
 test "all the searches together have a limit" {
   others = each(9_999, 10_000)
-  var before = example(), tx = saved_state.fake_tx("ann", Moment.epoch())
+  var before = example()
   for i in 1..others {
     before.searches.put("other {i}", search_for("billing", "{i}"))
   }
 
-  var after = copy before
-  add_searches(edit after, 1)
-  saved_state.run_rules(before, after, edit tx)
-  expect (tx.broken_rule is none) == (others == 9_999)
+  expect before.allows("ann", 0, state => add_searches(edit state, 1)) == (others == 9_999)
 }
 
 fn notice_for(reader: Str) -> Notice {
@@ -158,12 +159,9 @@ test "only an owner commits, and only a commit retires a tag" {
 }
 
 test "a committed change is final" {
-  var before = example(), tx = saved_state.fake_tx("ann", Moment.epoch(), owner_rank)
+  var before = example()
   record_commit(edit before)
-  var after = copy before
-  after.remove_change("done")
-  saved_state.run_rules(before, after, edit tx)
-  expect tx.broken_rule is not none
+  expect not before.allows("ann", owner_rank, state => state.remove_change("done"))
 }
 
 test "a commit may rewrite a search, but not take or delete it" {
@@ -189,19 +187,19 @@ type ArticleEdit = retag | retitle | add | remove
 
 test "a commit may retag an article, but not retitle, add or delete one" {
   made = each(ArticleEdit.all)
-  var before = example(), tx = saved_state.fake_tx("ann", Moment.epoch(), owner_rank)
+  var before = example()
   before.articles.put("pay", tagged("billing"))
-  var after = copy before
-  record_commit(edit after)
-  match made {
-    :retag => after.articles.put("pay", Article { ..tagged("billing"), tags: Set() })
-    :retitle => after.articles.put("pay", Article { ..tagged("billing"), title: "x" })
-    :add => after.articles.put("new", tagged("billing"))
-    :remove => after.articles.remove("pay")
-  }
+  is_accepted = before.allows("ann", owner_rank, state => {
+    record_commit(edit state)
+    match made {
+      :retag => state.articles.put("pay", Article { ..tagged("billing"), tags: Set() })
+      :retitle => state.articles.put("pay", Article { ..tagged("billing"), title: "x" })
+      :add => state.articles.put("new", tagged("billing"))
+      :remove => state.articles.remove("pay")
+    }
+  })
 
-  saved_state.run_rules(before, after, edit tx)
-  expect (tx.broken_rule is none) == (made is :retag)
+  expect is_accepted == (made is :retag)
 }
 
 test "a tag is never forgotten, or brought back" {
@@ -211,32 +209,29 @@ test "a tag is never forgotten, or brought back" {
 
 test "a commit can't leave a retired tag in an article or a search" {
   (retags, rewrites) = (each(true, false), each(true, false))
-  var before = example(), tx = saved_state.fake_tx("ann", Moment.epoch(), owner_rank)
+  var before = example()
   before.articles.put("pay", tagged("billing"))
-  var after = copy before
-  record_commit(edit after)
-  after.tags.put("billing", :retired)
-  after.tags.put("new", :active)
-  if retags { after.articles.put("pay", tagged("new")) }
-  if rewrites { after.searches.put("bo's", search_for("new", "bo")) }
-  saved_state.run_rules(before, after, edit tx)
-  expect (tx.broken_rule is none) == (retags and rewrites)
+  is_accepted = before.allows("ann", owner_rank, state => {
+    record_commit(edit state)
+    state.tags.put("billing", :retired)
+    state.tags.put("new", :active)
+    if retags { state.articles.put("pay", tagged("new")) }
+    if rewrites { state.searches.put("bo's", search_for("new", "bo")) }
+  })
+
+  expect is_accepted == (retags and rewrites)
 }
 
-// Returns whether the rules let this member, who is an owner, make this edit when Bo's search has
-// `count` notices. Their bulletins are numbered from 0.
-fn is_allowed_with_notices(member: Str, count: Int, make_edit: fn(edit State)) -> Bool {
-  var before = example(), tx = saved_state.fake_tx(member, Moment.epoch(), owner_rank)
-  for i in 0..count { add_notice(edit before, "{i}", "bo's", "bo") }
-  var after = copy before
-  make_edit(edit after)
-  saved_state.run_rules(before, after, edit tx)
-  tx.broken_rule is none
+// The example, where Bo's search has `count` notices. Their bulletins are numbered from 0.
+fn with_notices(count: Int) -> State {
+  var state = example()
+  for i in 0..count { add_notice(edit state, "{i}", "bo's", "bo") }
+  state
 }
 
 test "only a commit leaves a notice, and only for a search's own reader" {
   (commits, search, reader) = (each(true, false), each("bo's", "unknown"), each("bo", "ann"))
-  is_accepted = is_allowed_with_notices("ann", 0, state => {
+  is_accepted = with_notices(0).allows("ann", owner_rank, state => {
     if commits { record_commit(edit state) }
     add_notice(edit state, "new", search, reader)
   })
@@ -246,7 +241,7 @@ test "only a commit leaves a notice, and only for a search's own reader" {
 
 test "neither its reader nor a commit edits a notice or its bulletin" {
   edits_bulletin = each(false, true)
-  expect not is_allowed_with_notices("bo", 1, state => {
+  expect not with_notices(1).allows("bo", owner_rank, state => {
     record_commit(edit state)
     if edits_bulletin {
       edited = Bulletin { at: Moment.epoch() + 1s, causes: [], articles: Map() }
@@ -259,13 +254,13 @@ test "neither its reader nor a commit edits a notice or its bulletin" {
 
 test "only its reader dismisses a notice" {
   member = each("bo", "ann")
-  expect is_allowed_with_notices(member, 5, state => state.remove_notice(("0", "bo's")))
+  expect with_notices(5).allows(member, owner_rank, state => state.remove_notice(("0", "bo's")))
     == (member == "bo")
 }
 
 test "a commit pushes a notice out just when its search would have six" {
   (count, removes) = (each(4, 5), each(false, true))
-  is_accepted = is_allowed_with_notices("ann", count, state => {
+  is_accepted = with_notices(count).allows("ann", owner_rank, state => {
     record_commit(edit state)
     add_notice(edit state, "new", "bo's", "bo")
     if removes { state.remove_notice(("0", "bo's")) }
@@ -275,8 +270,9 @@ test "a commit pushes a notice out just when its search would have six" {
 }
 
 test "a notice doesn't outlast its search or its bulletin, nor a bulletin its notices" {
-  expect is_allowed_with_notices("bo", 2, state => state.remove_search("bo's"))
-  expect not is_allowed_with_notices("bo", 2, state => state.searches.remove("bo's"))
-  expect not is_allowed_with_notices("bo", 2, state => state.bulletins.remove("0"))
-  expect not is_allowed_with_notices("bo", 2, state => state.notices.remove(("0", "bo's")))
+  before = with_notices(2)
+  expect before.allows("bo", owner_rank, state => state.remove_search("bo's"))
+  expect not before.allows("bo", owner_rank, state => state.searches.remove("bo's"))
+  expect not before.allows("bo", owner_rank, state => state.bulletins.remove("0"))
+  expect not before.allows("bo", owner_rank, state => state.notices.remove(("0", "bo's")))
 }
