@@ -8,20 +8,13 @@ import os
 import sys
 
 sys.path.insert(0, os.path.join(os.path.dirname(os.path.abspath(__file__)), "..", "test"))
-from harness import OWNER, SEARCHES_EACH, call, commit, in_parallel, join_readers, names, start
+from harness import SEARCHES_EACH, Server, add_tags, call, commit, in_parallel, join_readers
+from harness import log_in_as_owner, merge, names, split
 
-
-def split(tag, twin):
-    halves = {"first": {"tag": tag, "when": "true"}, "second": {"tag": twin, "when": "true"}}
-    return {"type": "split", "tag": tag} | halves
-
-
-server = start()
-try:
-    owner = call(None, "POST", "/login", OWNER)["token"]
+with Server() as server:
+    owner = log_in_as_owner()
     groups = [names(f"group{i}", 31) for i in range(4)]
-    for tag in sum(groups, ["faq", "questions"]):
-        call(owner, "POST", "/tags", {"name": tag}, 201)
+    add_tags(owner, sum(groups, ["faq", "questions"]))
     call(owner, "PUT", "/articles/a", {"title": "Paper", "tags": ["questions"]}, 201)
     readers = join_readers()
     for group in groups:
@@ -33,15 +26,11 @@ try:
     for doubling in range(3):
         for i, group in enumerate(groups):
             twins = names(f"twin{doubling}-{i}", len(group))
-            commit(owner, [split(tag, twin) for tag, twin in zip(group, twins)])
+            commit(owner, [split(tag, tag, twin, "true") for tag, twin in zip(group, twins)])
             group += twins
 
-    commit(owner, [{"type": "merge", "from": ["questions"], "into": "faq"}])
-    server.kill()
-    server.wait()
-    server = start()
+    commit(owner, [merge(["questions"], "faq")])
+    server.kill_and_restart()
     notice = call(readers[0], "GET", "/notices")["items"][0]
     assert notice["gained"] == 1 and notice["before"] == notice["after"]
     assert len(notice["before"]) > 10_000
-finally:
-    server.kill()

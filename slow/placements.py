@@ -8,7 +8,8 @@ import os
 import sys
 
 sys.path.insert(0, os.path.join(os.path.dirname(os.path.abspath(__file__)), "..", "test"))
-from harness import ARTICLES, OWNER, call, commit, in_parallel, names, pages, start, timed
+from harness import ARTICLES, Server, add_tags, call, commit, in_parallel, log_in_as_owner, merge
+from harness import names, pages, split, submit, timed
 
 SPLITS = 20
 OLD, BETWEEN, NEW, LEFT, RIGHT = (names(kind, SPLITS) for kind in ["old", "mid", "new", "l", "r"])
@@ -16,27 +17,17 @@ ARTICLE_IDS = [f"{i:080}" for i in range(ARTICLES)]
 
 
 def splits(tags, firsts, seconds):
-    return [
-        {
-            "type": "split",
-            "tag": tag,
-            "first": {"tag": first, "when": "false"},
-            "second": {"tag": second, "when": "false"},
-        }
-        for tag, first, second in zip(tags, firsts, seconds)
-    ]
+    return [split(tag, first, second, "false") for tag, first, second in zip(tags, firsts, seconds)]
 
 
 def renames(tags, successors):
-    return [{"type": "merge", "from": [tag], "into": into} for tag, into in zip(tags, successors)]
+    return [merge([tag], into) for tag, into in zip(tags, successors)]
 
 
 def fill(owner):
     """Each article is placed in every split's left half. Returns the change."""
-    for tag in OLD:
-        call(owner, "POST", "/tags", {"name": tag}, 201)
-    steps = splits(OLD, LEFT, RIGHT)
-    change = "/changes/" + call(owner, "POST", "/changes", {"steps": steps}, 201)["id"]
+    add_tags(owner, OLD)
+    change = submit(owner, splits(OLD, LEFT, RIGHT))
 
     def add_article(id):
         call(owner, "PUT", f"/articles/{id}", {"title": "Paper", "tags": OLD}, 201)
@@ -53,9 +44,8 @@ def check_placements(owner, change, tags, halves):
     assert listed == [{"article": id, "into": into} for id in ARTICLE_IDS]
 
 
-server = start()
-try:
-    owner = call(None, "POST", "/login", OWNER)["token"]
+with Server() as server:
+    owner = log_in_as_owner()
     change = fill(owner)
     commit(owner, renames(OLD, BETWEEN))
     commit(owner, renames(BETWEEN, NEW))
@@ -67,10 +57,6 @@ try:
     refused = timed(owner, "PUT", change, {"steps": steps}, 409)
     assert refused["error"] == "placements_lost" and str(ARTICLES) in refused["message"].split()
     timed(owner, "PUT", change, {"steps": steps, "drop_placements": True})
-    server.kill()
-    server.wait()
-    server = start()
+    server.kill_and_restart()
     check_placements(owner, change, NEW[:-1], LEFT)
     assert timed(owner, "GET", f"{change}/trial")["totals"]["unplaced"] == ARTICLES
-finally:
-    server.kill()

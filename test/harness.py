@@ -12,17 +12,38 @@ OWNER = {"name": "olive", "password": "olive password"}
 connections = threading.local()
 
 
-def start():
-    settings = {"OWNER_NAME": OWNER["name"], "OWNER_PASSWORD": OWNER["password"]}
-    server = subprocess.Popen(
-        [os.environ["PROGRAM"]],
-        env=os.environ | settings,
-        stdout=subprocess.PIPE,
-        stderr=open("server.log", "a"),
-    )
-    assert server.stdout.readline(), "the server didn't start"
-    connections.open = None
-    return server
+class Server:
+    """The built server, which runs until the end of a `with` block."""
+
+    def __enter__(self):
+        self.start()
+        return self
+
+    def __exit__(self, *_):
+        self.kill()
+
+    def start(self):
+        settings = {"OWNER_NAME": OWNER["name"], "OWNER_PASSWORD": OWNER["password"]}
+        self.process = subprocess.Popen(
+            [os.environ["PROGRAM"]],
+            env=os.environ | settings,
+            stdout=subprocess.PIPE,
+            stderr=open("server.log", "a"),
+        )
+        assert self.process.stdout.readline(), "the server didn't start"
+        connections.open = None
+
+    def kill(self):
+        self.process.kill()
+        self.process.wait()
+
+    def kill_and_restart(self):
+        self.kill()
+        self.start()
+
+    def stop_cleanly(self):
+        self.process.terminate()
+        assert self.process.wait(30) == 0, "the server didn't stop cleanly"
 
 
 def call(token, method, path, body=None, status=200):
@@ -54,6 +75,11 @@ def names(kind, count):
     return [f"{kind}-{i}-".ljust(40, "x") for i in range(count)]
 
 
+def log_in_as_owner():
+    """Returns their token."""
+    return call(None, "POST", "/login", OWNER)["token"]
+
+
 def join_readers():
     """Returns their tokens."""
     logins = [{"name": f"reader{i}", "password": "a long password"} for i in range(READERS)]
@@ -72,8 +98,31 @@ def ids(token, path):
     return [item["id"] for page in pages(token, path) for item in page]
 
 
+def add_tags(owner, tags):
+    in_parallel(lambda tag: call(owner, "POST", "/tags", {"name": tag}, 201), tags)
+
+
+def merge(tags, into):
+    return {"type": "merge", "from": tags, "into": into}
+
+
+def split(tag, first, second, when):
+    """Both halves have the same condition."""
+    halves = {"first": {"tag": first, "when": when}, "second": {"tag": second, "when": when}}
+    return {"type": "split", "tag": tag} | halves
+
+
+def retire(tag):
+    return {"type": "retire", "tag": tag}
+
+
+def submit(owner, steps):
+    """Returns the new change's path."""
+    return "/changes/" + timed(owner, "POST", "/changes", {"steps": steps}, 201)["id"]
+
+
 def commit(owner, steps):
     """Submits a change, reviews it and commits it."""
-    change = "/changes/" + call(owner, "POST", "/changes", {"steps": steps}, 201)["id"]
+    change = submit(owner, steps)
     review = call(owner, "GET", f"{change}/trial")["review"]
     timed(owner, "POST", f"{change}/commit", {"review": review})

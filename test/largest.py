@@ -3,8 +3,8 @@
 renames them all, commits it, kills the server, checks what it kept, and shuts a reader out."""
 import random
 
-from harness import ARTICLES, OWNER, READERS, SEARCHES_EACH
-from harness import call, ids, in_parallel, join_readers, names, pages, start, timed
+from harness import ARTICLES, READERS, SEARCHES_EACH, Server, add_tags, call, ids, in_parallel
+from harness import join_readers, log_in_as_owner, merge, names, pages, retire, split, submit, timed
 
 rng = random.Random(1)
 
@@ -26,7 +26,7 @@ def longest_query():
 def fill(owner):
     tags = SPLIT + MERGED + RETIRED
     tags += names("spare", 10_000 - len(tags) - 2 * len(SPLIT) - 1)
-    in_parallel(lambda tag: call(owner, "POST", "/tags", {"name": tag}, 201), tags)
+    add_tags(owner, tags)
 
     def article(i):
         title = " ".join(f"{rng.randrange(1296):x}" for _ in range(100))[:300]
@@ -69,29 +69,19 @@ def steps():
     """Every article takes both halves of each split, once the whole condition has been tried."""
     condition = " or ".join(f"title:missing{i:024}" for i in range(31)) + " or true"
     halves = zip(SPLIT, names("first", len(SPLIT)), names("second", len(SPLIT)))
-    return [
-        {
-            "type": "split",
-            "tag": tag,
-            "first": {"tag": first, "when": condition},
-            "second": {"tag": second, "when": condition},
-        }
-        for tag, first, second in halves
-    ] + [{"type": "merge", "from": MERGED, "into": "merged"}] + [
-        {"type": "retire", "tag": tag} for tag in RETIRED
-    ]
+    splits = [split(tag, first, second, condition) for tag, first, second in halves]
+    return splits + [merge(MERGED, "merged")] + [retire(tag) for tag in RETIRED]
 
 
 def results(reader, search):
     return set(ids(reader, f"/searches/{search}/articles"))
 
 
-server = start()
-try:
-    owner = call(None, "POST", "/login", OWNER)["token"]
+with Server() as server:
+    owner = log_in_as_owner()
     readers = fill(owner)
     reader = readers[0]
-    change = "/changes/" + timed(owner, "POST", "/changes", {"steps": steps()}, 201)["id"]
+    change = submit(owner, steps())
 
     trial = timed(owner, "GET", f"{change}/trial")
     totals = trial["totals"]
@@ -107,9 +97,7 @@ try:
     timed(owner, "POST", f"{change}/commit", {"review": trial["review"]})
 
     timed(owner, "PUT", "/joining", {"open": False})
-    server.kill()
-    server.wait()
-    server = start()
+    server.kill_and_restart()
     after = results(reader, listed["id"])
     assert (sorted(after - before), sorted(before - after)) == (listed["gained"], listed["lost"])
     [notice] = timed(reader, "GET", f"/searches/{listed['id']}/notices")["items"]
@@ -127,7 +115,4 @@ try:
     call(reader, "GET", "/searches", status=401)
     call(None, "POST", "/join", {"name": "reader0", "password": "a long password"}, 403)
 
-    server.terminate()
-    assert server.wait(30) == 0, "the server didn't stop cleanly"
-finally:
-    server.kill()
+    server.stop_cleanly()
