@@ -1,7 +1,8 @@
 // Submitting, revising and withdrawing a change.
 import server/scenarios
 import ./clients {
-  add_tags, change_body, make_librarian, merge, retire, sign_up, submit, with_server,
+  add_tags, change_body, commit, log_in_as_owner, make_librarian, member_id, merge, retire, review,
+  sign_up, submit, with_server,
 }
 
 with scenarios
@@ -23,5 +24,21 @@ test "a librarian submits a change, revises it and withdraws it" {
 
     expect lee.delete(change).status() == 204
     expect lee.get(change).status() == 404
+  })
+}
+
+test "a change keeps its author, whoever revises and commits it, but not a note that isn't sent" {
+  with_server(() => {
+    (olive, lee, kim) = (log_in_as_owner(), make_librarian("lee"), make_librarian("kim"))
+    add_tags(lee, "old")
+    submitted = lee.post("/changes", `{"note":"Tidy up","steps":[{"type":"retire","tag":"old"}]}`)
+    change = "/changes/{submitted.text_at("id")}"
+    revised = kim.put(change, change_body([merge("old", "archive")]))
+    expect revised.status() == 200 and revised.text_at("note") == ""
+    expect revised.text_at("author") == member_id("lee")
+
+    committed = commit(olive, change, review(olive, change))
+    expect committed.text_at("author") == member_id("lee")
+    expect committed.text_at("committed.by") == member_id("olive")
   })
 }

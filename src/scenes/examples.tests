@@ -1,7 +1,7 @@
 // The set-ups that tests on several subjects start from.
 import server/scenarios { TestClient }
 import ./clients {
-  add_tags, make_librarian, merge, put_article, retire, save_search, sign_up, split, submit,
+  add_tags, make_librarian, merge, place, put_article, retire, save_search, sign_up, split, submit,
 }
 
 // A small help center, and a change that merges, splits and retires its tags.
@@ -34,4 +34,13 @@ pub fn retire_two_tags(owner: TestClient) -> (Text, Text) {
   for id in ["a", "b"] { _ = put_article(owner, id, "Paying", "billing old") }
   search = save_search(owner, "billing and old and not legacy")
   (search, submit(owner, "old legacy beta draft".words().map(tag => retire(tag))))
+}
+
+// Article a matches `refunds`, but is placed in `invoices`. Returns the change.
+pub fn place_against_title(staff: TestClient) -> Text {
+  add_tags(staff, "billing")
+  _ = put_article(staff, "a", "Getting a refund", "billing")
+  change = submit(staff, [split("billing", "refunds", "title:refund", "invoices", "title:invoice")])
+  expect place(staff, change, "a", "billing", "invoices").status() == 204
+  change
 }

@@ -103,6 +103,22 @@ test "a search that's saved after the review, and isn't affected, gets a notice 
   })
 }
 
+test "a search that found nothing can become `false` without being affected, and gets a notice" {
+  with_server(() => {
+    (olive, reader) = (log_in_as_owner(), sign_up("reader1"))
+    add_tags(olive, "faq old")
+    _ = put_article(olive, "a", "Questions", "faq")
+    _ = put_article(olive, "b", "Fax us", "old")
+    _ = save_search(reader, "faq and old")
+    change = submit(olive, [retire("old")])
+    expect column(olive.get("{change}/trial/rewritten"), "after") == "false"
+    expect olive.get("{change}/trial/affected").json_at("items") == "[]"
+
+    expect commit(olive, change, review(olive, change)).status() == 200
+    expect told(reader.get("/notices")) == [`faq and old > false +0 -0 [{"tag":"old","into":[]}]`]
+  })
+}
+
 test "a split leaves its notice only once its articles are placed" {
   with_server(() => {
     (olive, ann) = (log_in_as_owner(), sign_up("ann"))

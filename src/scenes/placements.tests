@@ -1,7 +1,9 @@
 // Placing an article in a split by hand. revisions.tests follows placements through a revision.
 import server/scenarios
-import ./clients { change_body, column, place, put_article, split, unplaced, with_server }
-import ./examples { HelpCenter, set_up_help_center }
+import ./clients {
+  change_body, column, log_in_as_owner, place, put_article, split, unplaced, with_server,
+}
+import ./examples { HelpCenter, place_against_title, set_up_help_center }
 
 with scenarios
 
@@ -39,5 +41,19 @@ test "a placement outlasts new conditions, but not its article" {
     _ = lee.delete("/articles/tax")
     _ = put_article(lee, "tax", "Another article", "billing")
     expect unplaced(lee, change) == "refund tax"
+  })
+}
+
+test "a placement does nothing while its article doesn't have the split tag" {
+  with_server(() => {
+    olive = log_in_as_owner()
+    change = place_against_title(olive)
+    expect put_article(olive, "a", "Getting a refund", "").status() == 200
+    expect olive.get("{change}/placements").json_at("items")
+      == `[{"article":"a","into":{"billing":["invoices"]}}]`
+    expect olive.get("{change}/trial").int_at("totals.retagged") == 0
+
+    expect put_article(olive, "a", "Getting a refund", "billing").status() == 200
+    expect olive.get("{change}/trial/retagged").json_at("items.0.after") == `["invoices"]`
   })
 }

@@ -81,3 +81,23 @@ test "a review is void once a search's retired tags would no longer be read apar
     expect column(affected, "after") == "false" and affected.json_at("items.0.lost") == `["a","b"]`
   })
 }
+
+test "a review of a rename stays valid when someone creates the new name, and makes it a merge" {
+  with_server(() => {
+    olive = log_in_as_owner()
+    add_tags(olive, "plans")
+    _ = put_article(olive, "a", "Our plans", "plans")
+    change = submit(olive, [merge("plans", "pricing")])
+    before = olive.get("{change}/trial")
+    expect before.json_at("new_tags") == `["pricing"]`
+
+    add_tags(olive, "pricing")
+    _ = put_article(olive, "b", "Our prices", "pricing")
+    after = olive.get("{change}/trial")
+    expect after.json_at("new_tags") == "[]" and after.text_at("review") == before.text_at("review")
+    expect commit(olive, change, before.text_at("review")).status() == 200
+    for id in ["a", "b"] {
+      expect olive.get("/articles/{id}").json_at("tags") == `["pricing"]`
+    }
+  })
+}

@@ -6,6 +6,7 @@ import ./clients {
   add_tags, change_body, column, commit, commit_steps, log_in_as_owner, merge, place, put_article,
   retire, review, revise_and_drop, split, submit, with_server,
 }
+import ./examples { place_against_title }
 
 with scenarios
 
@@ -15,12 +16,9 @@ fn by_title(tag: Str, refunds: Str = "refunds") -> Text {
 
 // Article a is placed against its title, and c matches neither side. Returns the change.
 fn set_up_split(staff: TestClient) -> Text {
-  add_tags(staff, "billing")
-  _ = put_article(staff, "a", "Getting a refund", "billing")
+  change = place_against_title(staff)
   _ = put_article(staff, "b", "Your invoice", "billing")
   _ = put_article(staff, "c", "Sales tax", "billing")
-  change = submit(staff, [by_title("billing")])
-  expect place(staff, change, "a", "billing", "invoices").status() == 204
   expect place(staff, change, "c", "billing", "refunds").status() == 204
   change
 }
@@ -102,6 +100,39 @@ test "two placements that meet in one split become one if they agree, and otherw
       expect revise_and_drop(olive, change, [by_title("money")]).status() == 200
       expect placements(olive, change) == `c {"money":["refunds"]}`
     }
+  })
+}
+
+test "two placements that meet in a split that has the halves of only one of them both go" {
+  with_server(() => {
+    olive = log_in_as_owner()
+    add_tags(olive, "billing money")
+    _ = put_article(olive, "a", "Getting a refund", "billing money")
+    change = submit(olive, [by_title("billing"), split("money", "cards", "true", "cash", "false")])
+    expect place(olive, change, "a", "billing", "invoices").status() == 204
+    expect place(olive, change, "a", "money", "cash").status() == 204
+    commit_steps(olive, [merge("billing", "money")])
+
+    expect_lost(olive.put(change, change_body([by_title("money")])), 2)
+    expect revise_and_drop(olive, change, [by_title("money")]).status() == 200
+    expect placements(olive, change) == ""
+    expect olive.get("{change}/trial/retagged").json_at("items.0.after") == `["refunds"]`
+  })
+}
+
+test "a placement doesn't follow a half that another commit renames" {
+  with_server(() => {
+    olive = log_in_as_owner()
+    change = place_against_title(olive)
+    add_tags(olive, "invoices")
+    commit_steps(olive, [merge("invoices", "bills")])
+    trial = olive.get("{change}/trial")
+    expect trial.status() == 409 and trial.text_at("error") == "retired_tag"
+
+    steps = [split("billing", "refunds", "title:refund", "bills", "title:invoice")]
+    expect_lost(olive.put(change, change_body(steps)), 1)
+    expect revise_and_drop(olive, change, steps).status() == 200
+    expect olive.get("{change}/trial/retagged").json_at("items.0.after") == `["refunds"]`
   })
 }
 

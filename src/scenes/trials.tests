@@ -3,9 +3,9 @@ import json
 import tasks
 import server/scenarios { wait }
 import ./clients {
-  AffectedPage, add_tags, column, commit, commit_steps, log_in_as_owner, member_id, member_path,
-  merge, put_article, results, review, save_search, search_body, set_role, sign_up, split, submit,
-  with_server,
+  AffectedPage, add_tags, change_body, column, commit, commit_steps, log_in_as_owner, member_id,
+  member_path, merge, put_article, results, review, save_search, search_body, set_role, sign_up,
+  split, submit, with_server,
 }
 import ./examples { HelpCenter, retire_two_tags, set_up_help_center }
 
@@ -45,12 +45,15 @@ test "a trial shows what a change would do, and changes nothing" {
 test "a rewritten search doesn't keep the repeats that the change made" {
   with_server(() => {
     olive = log_in_as_owner()
-    add_tags(olive, "faq questions x billing refunds invoices")
+    add_tags(olive, "faq questions x y billing refunds invoices")
     cases: List<(Str, Str)> = [
       ("(faq and x) or (x and questions)", "faq and x"),
       ("billing and (refunds or invoices or x)", "refunds or invoices"),
       ("(questions and x) or (faq and refunds)", "(faq and x) or (faq and refunds)"),
       ("not billing and not (invoices or refunds)", "not (refunds or invoices)"),
+      ("(questions or x or y) and not y and (x or faq) and (faq or not y)", "not y and (x or faq)"),
+      ("(faq and x) or (questions and not x)", "(faq and x) or (faq and not x)"),
+      ("faq and not (questions or x)", "faq and not (faq or x)"),
       // This one isn't rewritten.
       ("(x and refunds) or (refunds and x)", "(x and refunds) or (refunds and x)"),
     ]
@@ -75,6 +78,25 @@ test "a search that needs one retired tag and leaves out another keeps its artic
     expect olive.get("{change}/trial/affected").json_at("items") == "[]"
     expect commit(olive, change, review(olive, change)).status() == 200
     expect results(olive, search) == "a b"
+  })
+}
+
+test "a condition misses a word in full-width or Turkish capitals, and can't have a subscript" {
+  (word, missed, found) = each(("refund", "Ｒｅｆｕｎｄ", "REFUND"), ("iade", "İade", "IADE"))
+  with_server(() => {
+    olive = log_in_as_owner()
+    add_tags(olive, "billing")
+    _ = put_article(olive, "a", missed, "billing")
+    _ = put_article(olive, "b", found, "billing")
+    change =
+      submit(olive, [split("billing", "refunds", "title:{word}", "invoices", "not title:{word}")])
+    expect olive.get("{change}/trial").json_at("is_blocked") == "false"
+    retagged = olive.get("{change}/trial/retagged")
+    expect retagged.json_at("items.0.after") == `["invoices"]`
+    expect retagged.json_at("items.1.after") == `["refunds"]`
+
+    refused = olive.post("/changes", change_body([split("billing", "x", "title:co₂", "y", "true")]))
+    expect refused.status() == 400 and refused.text_at("error") == "bad_query"
   })
 }
 
