@@ -1,14 +1,15 @@
 // What an owner accepts by committing a trial, and the hash that stands for it. Other articles and
 // searches may be edited during a review without voiding it. So may any search's name, and any
 // title, which counts only through what a split's conditions make of it.
-import bitset { BitSet }
 import codec
 import json { Json }
 import sha256 { sha256, sha256_of }
 import ./plan { successors }
 import ./query { Query, holds, same_terms }
 import ./rewrite { strict }
-import ./trial { ArticleTrial, SearchTrial, Trial, is_exact, is_read_as }
+import ./trial {
+  ArticleTrial, SearchTrial, Trial, gained_or_lost, is_exact, is_gained_or_lost, is_read_as,
+}
 
 pub fn fingerprint(trial: Trial) -> Text { codec.hex(sha256(hashed(trial))) }
 
@@ -160,10 +161,6 @@ spec fn describes_article(item: ArticleOutcome, article: ArticleTrial) -> Bool {
     }
 }
 
-pub spec fn is_gained_or_lost(at: Int, searches: [SearchTrial]) -> Bool {
-  any search in searches { search.gained.has(at) or search.lost.has(at) }
-}
-
 spec fn lists_articles(listed: [ArticleOutcome], trial: Trial) -> Bool {
   every at, article in trial.articles {
     if article.is_retagged() or article.is_unplaced() or is_gained_or_lost(at, trial.searches) {
@@ -173,18 +170,6 @@ spec fn lists_articles(listed: [ArticleOutcome], trial: Trial) -> Bool {
     and every item in listed {
       any article in trial.articles { describes_article(item, article) }
     }
-}
-
-pub fn gained_or_lost(searches: [SearchTrial]) -> BitSet {
-  claim every at: Int { result.has(at) == is_gained_or_lost(at, searches) }
-
-  var involved = BitSet()
-  for search in searches {
-    involved.add_all(search.gained)
-    involved.add_all(search.lost)
-  }
-
-  involved
 }
 
 fn article_outcomes(trial: Trial) -> List<ArticleOutcome> {

@@ -1,10 +1,9 @@
 // Leaves a notice for each search that a commit changes.
 import ./cause { bears_on }
-import ./fingerprint { gained_or_lost, is_gained_or_lost }
 import ./notice { Bulletin, Notice, NoticeKey }
 import ./state { State, max_notices_per_search, only_removes_notices }
 import ./syntax
-import ./trial { SearchTrial, Trial }
+import ./trial { SearchTrial, Trial, gained_or_lost, is_gained_or_lost }
 
 fn is_changed(search: SearchTrial) -> Bool {
   claim result == needs_notice(search)

@@ -4,7 +4,7 @@ import error
 import server/store
 import ./article { Article }
 import ./change { Change, Receipt }
-import ./fingerprint { fingerprint, is_gained_or_lost }
+import ./fingerprint { fingerprint }
 import ./notice { Bulletin, Notice, lists }
 import ./notify { describes, leaves_notices, needs_notice, notify, tells }
 import ./plan { Placements, Plan, gives, is_target, needs_placing }
@@ -13,9 +13,7 @@ import ./report
 import ./search { Search }
 import ./state { SearchIndexes, State, TagStatus, articles_are_current, searches_are_current }
 import ./steps
-import ./trial {
-  ArticleTrial, Candidate, SearchTrial, Trial, is_exact, unaffected_searches_keep_their_results,
-}
+import ./trial { ArticleTrial, Candidate, SearchTrial, Trial }
 
 type Tags = store.Table<Text, TagStatus>
 type Articles = store.Table<Text, Article>

@@ -35,6 +35,23 @@ pub fn SearchTrial.is_affected(self) -> Bool {
   not (@gained.is_empty() and @lost.is_empty())
 }
 
+pub spec fn is_gained_or_lost(at: Int, searches: [SearchTrial]) -> Bool {
+  any search in searches { search.gained.has(at) or search.lost.has(at) }
+}
+
+// The positions of the articles that any search gains or loses.
+pub fn gained_or_lost(searches: [SearchTrial]) -> BitSet {
+  claim every at: Int { result.has(at) == is_gained_or_lost(at, searches) }
+
+  var involved = BitSet()
+  for search in searches {
+    involved.add_all(search.gained)
+    involved.add_all(search.lost)
+  }
+
+  involved
+}
+
 pub type Trial {
   pub readonly plan: Plan,
   pub readonly causes: Causes,
@@ -227,15 +244,6 @@ fn compare(
   lost.remove_all(gained)
   gained.remove_all(found)
   SearchTrial { id, before: search, reading, query, gained, lost }
-}
-
-// The rule for the reader of a search that isn't shown to the owner.
-pub proof fn unaffected_searches_keep_their_results(trial: Trial) {
-  claim every search in trial.searches {
-    search.is_affected() or every article in trial.articles {
-      holds(search.query, article.tags) == holds(search.before.query, article.before.tags)
-    }
-  }
 }
 
 pub fn Trial.is_blocked(self) -> Bool { @articles.any(article => article.is_unplaced()) }
