@@ -1,82 +1,18 @@
-// Tries a change on the stored articles and searches, and commits it.
+// Commits a change.
 import bitset { BitSet }
 import error
-import server/store
 import ./article { Article }
 import ./change { Change, Receipt }
 import ./fingerprint { fingerprint }
 import ./notice { Bulletin, Notice, lists }
 import ./notify { describes, leaves_notices, needs_notice, notify, tells }
-import ./plan { Placements, Plan, gives, is_target, needs_placing }
+import ./plan { Plan, is_target }
 import ./query { Query, holds, same_terms }
 import ./report
 import ./search { Search }
-import ./state { SearchIndexes, State, TagStatus, articles_are_current, searches_are_current }
-import ./steps
-import ./trial { ArticleTrial, Candidate, SearchTrial, Trial }
-
-type Tags = store.Table<Text, TagStatus>
-type Articles = store.Table<Text, Article>
-type Searches = store.Table<Text, Search, store.InMemory, SearchIndexes>
-
-// Nothing of a trial is stored, so it's never out of date. Its rows are in the order of their ids.
-pub fn try_change(state: State, id: Str) -> Trial {
-  claim if succeeds {
-    covers_articles(result, state.articles) and covers_searches(result, state.searches)
-  }
-
-  // It follows this change's steps and placements, and only while the change is open.
-  claim if succeeds {
-    state.changes.row(id) is some(change)
-      and change.committed is none
-      and steps.plan_for(change.steps, state) returns plan
-      and identical(result.plan, plan)
-  }
-
-  claim if succeeds {
-    every article in result.articles {
-      is_retagged_by(
-        result.plan,
-        article,
-        article.before.terms(),
-        state.placements.row((id, article.id)) else Map(),
-      )
-    }
-  }
-
-  change = state.open_change(id)
-  plan = steps.plan_for(change.steps, state)
-  candidates = state.articles.all().to_list().map(((article_id, article)) => Candidate {
-    id: article_id,
-    article,
-    placed: state.placements.get((id, article_id)) else Map(),
-  })
-
-  trial.run(plan, candidates, state.searches.all().to_list())
-}
-
-// Whether the article has just the tags that the plan gives it, and is unplaced for just those that
-// it gives no half of.
-spec fn is_retagged_by(
-  plan: Plan,
-  article: ArticleTrial,
-  terms: Set<Text>,
-  placed: Placements,
-) -> Bool {
-  every next: Text {
-    article.tags.has(next)
-      == any tag in article.before.tags { gives(plan, tag, next, terms, placed) }
-  }
-    and every tag: Text {
-      article.unplaced.has(tag)
-        == (article.before.tags.has(tag) and needs_placing(plan, tag, terms, placed))
-    }
-}
-
-// The tags that the change would add to the vocabulary, even if no article takes them.
-pub fn new_tags(state: State, trial: Trial) -> List<Text> {
-  trial.plan.targets().filter(tag => not state.tags.has(tag))
-}
+import ./state { Articles, Searches, State, Tags, articles_are_current, searches_are_current }
+import ./stored_trial { covers_articles, covers_searches, try_change }
+import ./trial { ArticleTrial, SearchTrial, Trial }
 
 // The trial is run again here, in the same transaction that saves it.
 pub fn commit(edit state: State, id: Str, review: Str, owner: Str, now: Moment, bulletin_id: Str) {
@@ -199,20 +135,6 @@ spec fn is_listed_if_changed(
   is_found = after.articles.row(id) is some(article) and holds(new_query, article.tags)
   lists(bulletin, notice.gained, id) == (is_found and not was_found)
     and lists(bulletin, notice.lost, id) == (was_found and not is_found)
-}
-
-// Whether the trial starts from each stored article, in the order of their ids, and from no others.
-spec fn covers_articles(trial: Trial, articles: Articles) -> Bool {
-  rows = articles.entries()
-  trial.articles.size == rows.size and every i, article in trial.articles {
-    article.id == rows[i].0 and identical(article.before, rows[i].1)
-  }
-}
-
-spec fn covers_searches(trial: Trial, searches: Searches) -> Bool {
-  rows = searches.entries()
-  trial.searches.size == rows.size
-    and every i, search in trial.searches { search.id == rows[i].0 and search.before == rows[i].1 }
 }
 
 // Whether the plan's tags are retired or active in `after`, and the others are as they were.

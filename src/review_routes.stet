@@ -9,8 +9,9 @@ import ./fingerprint { fingerprint }
 import ./notice
 import ./paging { Wanted }
 import ./report { ArticleReport, SearchReport, Totals }
-import ./restructure { try_change }
+import ./restructure
 import ./state { database }
+import ./stored_trial { new_tags, try_change }
 import ./trial_pages { TrialPage, page_of_articles, page_of_searches }
 
 pub const max_trial_memory = 1 << 30
@@ -48,7 +49,7 @@ fn summarize(_: Staff<Text>, request: Request, id: Str) -> Summary {
       review: fingerprint(trial),
       is_blocked: trial.is_blocked(),
       retired_tags: trial.plan.retired_tags(),
-      new_tags: restructure.new_tags(state, trial),
+      new_tags: new_tags(state, trial),
       totals: report.totals(trial),
     }
   })

@@ -2,15 +2,13 @@
 import error
 import json { Json }
 import server/http { Created, Reply, Request, Response, SignedIn }
-import server/store
 import server/verbs { Verbs }
-import ./article { Article }
 import ./article_routes { ArticleView }
 import ./paging { Page, Wanted }
 import ./query { Query, holds }
 import ./refusals
 import ./search { Search }
-import ./state { database, State }
+import ./state { Articles, State, database }
 import ./syntax { QueryText }
 
 pub fn add_routes(edit router: http.Router<Text>) {
@@ -99,11 +97,7 @@ fn run(caller: SignedIn<Text>, request: Request, id: Str, wanted: Wanted) -> Pag
   database.read(request, state => results(state.articles, own_search(state, caller.id, id), wanted))
 }
 
-fn results(
-  articles: store.Table<Text, Article>,
-  search: Search,
-  wanted: Wanted,
-) -> Page<ArticleView> {
+fn results(articles: Articles, search: Search, wanted: Wanted) -> Page<ArticleView> {
   claim every item in result.items {
     articles.row(item.id) is some(article) and holds(search.query, article.tags)
   }

@@ -35,11 +35,15 @@ pub NoticeIndexes is store.Indexes<NoticeKey, Notice> {
   }
 }
 
+pub type Tags = store.Table<Text, TagStatus>
+pub type Articles = store.Table<Text, Article>
+pub type Searches = store.Table<Text, Search, store.InMemory, SearchIndexes>
+
 pub type State {
   // By name. A retired tag keeps its row, so that its name is never used again.
-  pub tags: store.Table<Text, TagStatus> = store.Table(),
-  pub articles: store.Table<Text, Article> = store.Table(),
-  pub searches: store.Table<Text, Search, store.InMemory, SearchIndexes> = store.Table(),
+  pub tags: Tags = store.Table(),
+  pub articles: Articles = store.Table(),
+  pub searches: Searches = store.Table(),
   pub changes: store.Table<Text, Change> = store.Table(),
   // By change and article.
   pub placements: store.Table<(Text, Text), Placements, store.InMemory, PlacementIndexes> =
