@@ -4,7 +4,7 @@ import json { Json }
 import server/http { Request, Response, Staff }
 import server/verbs { Verbs }
 import ./paging { Page, Wanted }
-import ./plan { Side }
+import ./placement { splits_in }
 import ./refusals
 import ./state { database }
 
@@ -19,11 +19,12 @@ data PlacementsView is Json { article: Text, into: Map<Text, List<Text>> }
 
 fn list(_: Staff<Text>, request: Request, id: Str, wanted: Wanted) -> Page<PlacementsView> {
   database.read(request, state => {
-    halves = error.found(state.changes.get(id)).halves()
+    splits = splits_in(error.found(state.changes.get(id)).steps)
     rows = state.placements.all().under(id)
     page = rows.page(wanted.from, wanted.limit, ((_, article), placed) => {
       into = placed.map((tag, side) => {
-        (tag, names_of(side, halves.get(tag) else panic("a placement goes when its split does")))
+        halves = splits.get(tag) else panic("a placement goes when its split does")
+        (tag, halves.names_of(side))
       })
 
       PlacementsView { article, into: Map.of_pairs(into) }
@@ -33,15 +34,7 @@ fn list(_: Staff<Text>, request: Request, id: Str, wanted: Wanted) -> Page<Place
   })
 }
 
-fn names_of(side: Side, halves: (Text, Text)) -> List<Text> {
-  match side {
-    :first => [halves.0]
-    :second => [halves.1]
-    :both => [halves.0, halves.1]
-  }
-}
-
-// The halves are named, so that a placement can't mean something else after a revision.
+// `into` has the names of one or both halves, in any order.
 data NewPlacement is Json { into: List<Text> }
 
 fn place(
@@ -53,11 +46,11 @@ fn place(
   new: NewPlacement,
 ) -> Response {
   database.write(request, caller, (state, _) => {
-    all_halves = state.open_change(id).halves()
+    splits = splits_in(state.open_change(id).steps)
     tags = error.found(state.articles.get(article)).tags
-    halves = all_halves.get(tag) else fail cannot_place(`this change doesn't split {tag}`, tag)
+    halves = splits.get(tag) else fail cannot_place(`this change doesn't split {tag}`, tag)
     if not tags.has(tag) { fail cannot_place(`that article isn't tagged {tag}`, tag) }
-    side = Side.all.first_where(side => Set.of(names_of(side, halves)) == Set.of(new.into))
+    side = halves.side_of(new.into)
       else fail cannot_place(`an article has to go into one or both halves of {tag}`, tag)
 
     var placed = state.placements.get((id, article)) else Map()

@@ -1,16 +1,11 @@
 // What a change does to each tag, and so to each article. All of it happens at once.
+import ./placement { Placements }
 import ./query { Query, holds }
 
 // One side of a split: the tag that an article takes if it matches the condition.
 pub data Half { tag: Text, condition: Query }
 
 pub type Fate = merged(Text) | split(Half, Half) | dropped
-
-// The halves that someone has chosen by hand for an article, whatever the conditions say.
-pub type Side = first | second | both
-
-// An article's choices, by the tag that's being split.
-pub type Placements = Map<Text, Side>
 
 // The tags that may stand in this one's place. A tag that has no fate stays as it is.
 pub fn successors(fates: Map<Text, Fate>, tag: Str) -> List<Text> {

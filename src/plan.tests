@@ -1,3 +1,4 @@
+import ./placement { Side }
 import ./samples { plan_of, split, tag_set }
 
 fn retagged(plan: Plan, tags: Str, placed: Placements = Map()) -> Text {

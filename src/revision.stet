@@ -1,7 +1,7 @@
 // Revises a change, and carries its placements over to the new steps.
 import error
-import ./change { Change, Splits }
-import ./plan { Placements, Side }
+import ./change { Change }
+import ./placement { HalfNames, Placements, Side, Splits, is_placed_in, splits_in }
 import ./state { State }
 
 // The splits of a change before and after a revision. `heirs` leads from a tag to the split in
@@ -75,16 +75,7 @@ spec fn is_carried_over(
   is_as_chosen(revision, was, now) and (may_drop or loses_none(revision, was, now))
 }
 
-spec fn is_placed_in(half: Str, side: Side, halves: (Text, Text)) -> Bool {
-  (half == halves.0 and side is not :second) or (half == halves.1 and side is not :first)
-}
-
-spec fn has_same_halves(
-  side: Side,
-  halves: (Text, Text),
-  other: Side,
-  others: (Text, Text),
-) -> Bool {
+spec fn has_same_halves(side: Side, halves: HalfNames, other: Side, others: HalfNames) -> Bool {
   every half: Text {
     is_placed_in(half, side, halves) == is_placed_in(half, other, others)
   }
@@ -110,8 +101,8 @@ spec fn loses_none(revision: Revision, was: Placements, now: Placements) -> Bool
 
 fn revision_of(state: State, id: Str, revised: Change) -> Revision {
   stored = state.changes.get(id) else panic("only a stored change is revised")
-  after = revised.halves()
-  Revision { before: stored.halves(), after, heirs: heirs_among(state, after.keys()) }
+  after = splits_in(revised.steps)
+  Revision { before: splits_in(stored.steps), after, heirs: heirs_among(state, after.keys()) }
 }
 
 // Leads to each of these tags from itself, and from each tag that one or more commits have merged
@@ -171,13 +162,15 @@ fn Revision.carry_over(self, placed: Placements) -> Placements {
         sides.get(heir) is some(agreed)
           and @before.get(from) is some(old_halves)
           and @after.get(heir) is some(new_halves)
-          and (agreed is none or agreed == same_side(chosen, old_halves, new_halves))
+          and (agreed is none
+            or (agreed is some(kept) and has_same_halves(chosen, old_halves, kept, new_halves)))
       }
     }
 
     heir = @heirs.get(tag) else continue
     was = @before.get(tag) else panic("a placement goes when its split does")
-    now = same_side(side, was, @after.get(heir) else panic("only a split's tag is an heir"))
+    halves = @after.get(heir) else panic("only a split's tag is an heir")
+    now = halves.side_of(was.names_of(side))
     sides[heir] = if sides.get(heir) is some(other) and other != now { none } else { now }
   }
 
@@ -189,19 +182,4 @@ fn Revision.carry_over(self, placed: Placements) -> Placements {
   }
 
   carried
-}
-
-// The side of the halves `now` that has the names which `side` of `was` has, if there is one.
-fn same_side(side: Side, was: (Text, Text), now: (Text, Text)) -> Side? {
-  claim if result is some(same) { has_same_halves(side, was, same, now) }
-
-  match side {
-    :first => side_named(was.0, now)
-    :second => side_named(was.1, now)
-    :both => if now == was or now == (was.1, was.0) { :both } else { none }
-  }
-}
-
-fn side_named(name: Str, halves: (Text, Text)) -> Side? {
-  if name == halves.0 { :first } else if name == halves.1 { :second } else { none }
 }

@@ -1,5 +1,6 @@
 // Rewrites a saved search in the vocabulary that a plan leaves.
-import ./plan { Placements, Plan, gives, is_target, needs_placing, successors }
+import ./placement { Placements }
+import ./plan { Plan, gives, is_target, needs_placing, successors }
 import ./query { Query, holds, mentions }
 import ./simplify { simplify }
 

@@ -7,7 +7,7 @@ import ./access { librarian_rank, owner_rank }
 import ./article { Article }
 import ./change { Change }
 import ./notice { Bulletin, Notice, NoticeKey }
-import ./plan { Placements }
+import ./placement { Placements }
 import ./query { mentions }
 import ./refusals
 import ./search { Search }

@@ -2,8 +2,8 @@
 // would notice if a rule were weakened or removed.
 import bitset { BitSet }
 import ./change { Receipt }
+import ./placement { Side }
 import ./report { Totals }
-import ./plan { Side }
 
 fn example() -> State {
   var state = State {}

@@ -1,5 +1,6 @@
 // Tries a stored change on the stored articles and searches.
-import ./plan { Placements, Plan, gives, needs_placing }
+import ./placement { Placements }
+import ./plan { Plan, gives, needs_placing }
 import ./state { Articles, Searches, State }
 import ./steps
 import ./trial { ArticleTrial, Candidate, Trial }

@@ -3,7 +3,8 @@ import bitset { BitSet }
 import ./article { Article }
 import ./cause { Causes, are_causes_of }
 import ./index { Index }
-import ./plan { Placements, Plan, gives, is_target, needs_placing }
+import ./placement { Placements }
+import ./plan { Plan, gives, is_target, needs_placing }
 import ./query { Query, holds, mentions }
 import ./rewrite { Reading, holds_as_read, loose_readings, rewrite, strict }
 import ./search { Search }
