@@ -23,8 +23,9 @@ pub fn revise(edit state: State, id: Str, revised: Change, may_drop: Bool) {
   claim if fails { identical(state, old state) }
 
   revision = revision_of(state, id, revised)
-  rows = state.placements.all().under(id).to_list()
-  lost = rows.sum(((_, placed)) => revision.count_lost(placed))
+  keys = state.placements.all().under(id).keys()
+  rows = keys.map(key => revision.carry_over(state.placements.get(key) else panic("it was listed")))
+  lost = rows.sum(row => row.lost)
   if lost > 0 and not may_drop {
     fail error.conflict(
       "this would delete {lost} of the change's placements, so it needs drop_placements",
@@ -32,31 +33,42 @@ pub fn revise(edit state: State, id: Str, revised: Change, may_drop: Bool) {
     )
   }
 
-  prove every (_, placed) in rows { may_drop or revision.count_lost(placed) == 0 }
+  prove every row in rows { may_drop or row.lost == 0 }
+  prove every j, later in keys {
+    every i in 0..j { keys[i] != later }
+  }
+
+  prove every i, key in keys {
+    state.placements.row(key) is some(was)
+      and is_carried_over(revision, was, rows[i].kept, may_drop)
+      and rows[i].is_changed == (rows[i].kept != was)
+  }
+
   state.changes.put(id, revised)
-  for done, (key, placed) in rows {
+  for done, key in keys {
     invariant every i in 0..done {
-      is_carried_over(revision, rows[i].1, state.placements.row(rows[i].0) else Map(), may_drop)
+      was = (old state).placements.row(keys[i]) else Map()
+      is_carried_over(revision, was, state.placements.row(keys[i]) else Map(), may_drop)
     }
 
-    invariant every i in done..rows.size {
-      identical(state.placements.row(rows[i].0), some(rows[i].1))
+    invariant every i in done..keys.size {
+      identical(state.placements.row(keys[i]), (old state).placements.row(keys[i]))
     }
 
     invariant every other: (Text, Text) {
       if (old state).placements.row(other) is none { state.placements.row(other) is none }
     }
 
-    carried = revision.carry_over(placed)
-    prove is_carried_over(revision, placed, carried, may_drop)
-    if carried != placed { state.set_placements(key.0, key.1, carried) }
+    spec placed = (old state).placements.row(key) else Map()
+    prove is_carried_over(revision, placed, rows[done].kept, may_drop)
+    (_, article) = key
+    prove key == (id, article)
+    if rows[done].is_changed { state.set_placements(id, article, rows[done].kept) }
     prove is_carried_over(revision, placed, state.placements.row(key) else Map(), may_drop)
   }
 
   prove every article: Text {
-    if (old state).placements.row((id, article)) is some(was) {
-      any (key, placed) in rows { key == (id, article) and identical(placed, was) }
-    }
+    if (old state).placements.row((id, article)) is not none { keys.has((id, article)) }
   }
 
   prove every article: Text {
@@ -138,48 +150,57 @@ fn committed_merges(state: State) -> Map<Text, List<Text>> {
   merged_into
 }
 
-fn Revision.count_lost(self, placed: Placements) -> Int {
-  claim result >= 0
-  claim if result == 0 { loses_none(self, placed, @carry_over(placed)) }
+// What a revision makes of one article's placements. `lost` is how many of them can't stay.
+data Carried { kept: Placements, lost: Size, is_changed: Bool }
 
-  carried = @carry_over(placed)
-  placed.count((tag, _) => not (@heirs.get(tag) is some(heir) and carried.has(heir)))
-}
+// What becomes of the placements that an article brings to one of the revised splits.
+type Verdict = stays(Side) | lost
 
 // An article stays placed in a split only if all of its placements that meet there come to one
 // side.
-fn Revision.carry_over(self, placed: Placements) -> Placements {
-  claim is_as_chosen(self, placed, result)
+fn Revision.carry_over(self, placed: Placements) -> Carried {
+  claim is_as_chosen(self, placed, result.kept)
+  claim if result.lost == 0 { loses_none(self, placed, result.kept) }
+  claim result.is_changed == (result.kept != placed)
 
-  var sides = Map<Text, Side?>()
+  var verdicts = Map<Text, Verdict>()
   for tag, side in placed {
-    invariant every heir, _ in sides {
+    invariant every heir, _ in verdicts {
       any from, _ in placed { @heirs.get(from) == some(heir) }
     }
 
     invariant every from, chosen in placed {
       if not _rest.has(from) and @heirs.get(from) is some(heir) {
-        sides.get(heir) is some(agreed)
+        verdicts.get(heir) is some(so_far)
           and @before.get(from) is some(old_halves)
           and @after.get(heir) is some(new_halves)
-          and (agreed is none
-            or (agreed is some(kept) and has_same_halves(chosen, old_halves, kept, new_halves)))
+          and (so_far is :lost
+            or (so_far is :stays(agreed)
+              and has_same_halves(chosen, old_halves, agreed, new_halves)))
       }
     }
 
     heir = @heirs.get(tag) else continue
     was = @before.get(tag) else panic("a placement goes when its split does")
-    halves = @after.get(heir) else panic("only a split's tag is an heir")
-    now = halves.side_of(was.names_of(side))
-    sides[heir] = if sides.get(heir) is some(other) and other != now { none } else { now }
+    now = @after.get(heir) else panic("only a split's tag is an heir")
+    verdict: Verdict = if now.side_of(was.names_of(side)) is some(same) {
+      :stays(same)
+    } else {
+      :lost
+    }
+
+    disagrees = verdicts.get(heir) is some(other) and other != verdict
+    verdicts[heir] = if disagrees { :lost } else { verdict }
   }
 
-  var carried = Placements()
-  for heir, side in sides {
-    invariant every tag, kept in carried { sides.get(tag) == some(some(kept)) }
+  var kept = Placements()
+  for heir, verdict in verdicts {
+    invariant every tag, side in kept { verdicts.get(tag) == some(:stays(side)) }
 
-    if side is some(agreed) { carried[heir] = agreed }
+    if verdict is :stays(side) { kept[heir] = side }
   }
 
-  carried
+  lost = placed.count((tag, _) => not (@heirs.get(tag) is some(heir) and kept.has(heir)))
+  is_changed = kept != placed
+  Carried { kept, lost, is_changed }
 }
