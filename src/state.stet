@@ -23,15 +23,19 @@ pub SearchIndexes is store.Indexes<Text, Search> {
 pub data PlacementIndexes { article: store.Index<Text> }
 
 pub PlacementIndexes is store.Indexes<(Text, Text), Placements> {
-  fn add_keys(edit self, key: (Text, Text), _placed: Placements) { @article.add(key.1) }
+  fn add_keys(edit self, key: (Text, Text), _placed: Placements) {
+    (_, article) = key
+    @article.add(article)
+  }
 }
 
 pub data NoticeIndexes { reader: store.Index<Text>, search: store.Index<Text> }
 
 pub NoticeIndexes is store.Indexes<NoticeKey, Notice> {
   fn add_keys(edit self, key: NoticeKey, notice: Notice) {
+    (_, search) = key
     @reader.add(notice.reader)
-    @search.add(key.1)
+    @search.add(search)
   }
 }
 
@@ -123,8 +127,9 @@ pub spec fn only_removes_notices(before: State, after: State) -> Bool {
 
 // A bulletin goes with the last of its notices.
 pub fn State.remove_notice(edit self, key: NoticeKey) {
+  (bulletin, _) = key
   @notices.remove(key)
-  if @notices.count_under(key.0) == 0 { @bulletins.remove(key.0) }
+  if @notices.count_under(bulletin) == 0 { @bulletins.remove(bulletin) }
 }
 
 pub fn State.remove_search(edit self, id: Str) {
@@ -158,6 +163,7 @@ pub State is saved_state.Stored {
   keeps_members = true
 
   // This runs after every change, whichever route made it. If a rule is broken, nothing is saved.
+  // A `keeps_rule` is also proved of every route, by the `proved require` after it.
   fn rules(before: State, after: State, edit tx: Tx) {
     // A new table won't compile until it's listed here.
     State {
@@ -171,46 +177,104 @@ pub State is saved_state.Stored {
       bulletins: _,
     } = after
 
-    guard_roles(before, after, edit tx)
-    guard_retirement(before, after, edit tx)
-    guard_limits(after, edit tx)
-    guard_notices(before, after, edit tx)
-
-    is_final = after.changes.all_old_rows(before.changes, change => change.committed is none)
-    kept_final = tx.keeps_rule("a committed change is final", is_final)
-    proved require kept_final
-
-    by_commit = is_commit(before, after) or not retires_a_tag(before, after)
-    kept_by_commit = tx.keeps_rule("only a commit retires a tag", by_commit)
-    proved require kept_by_commit
-
-    kept_retired =
-      tx.keeps_rule("a tag is never forgotten, or brought back", stays_retired(before, after))
-    proved require kept_retired
-
-    kept_searches = tx.keeps_rule(
-      "only its reader changes a search, unless a commit rewrites its query",
-      respects_readers(before, after, tx.user_id),
+    // The client is told only of the first rule that's broken, so roles come before limits.
+    is_staff = tx.role >= librarian_rank
+    is_owner = tx.role >= owner_rank
+    tx.guard_rule(
+      "only staff change tags, articles, changes and placements",
+      is_staff or staff_tables_are_unchanged(before, after),
     )
-    proved require kept_searches
-
-    kept_titles = tx.keeps_rule(
-      "a commit changes only the tags of articles",
-      not is_commit(before, after) or only_retags(before, after),
+    tx.guard_rule("only an owner commits", is_owner or not is_commit(before, after))
+    tx.guard_rule(
+      "only an owner opens or closes joining",
+      is_owner or after.is_joining_open == before.is_joining_open,
     )
-    proved require kept_titles
 
-    kept_as_made = tx.keeps_rule(
-      "only a commit leaves a notice, and none is edited",
-      stay_as_made(before, after),
-    )
-    proved require kept_as_made
-
-    // No route can put a tag that isn't active in an article or a search, or leave one there.
+    // Tags
+    tx.guard_rule("articles have only active tags", articles_have_active_tags(before, after))
+    tx.guard_rule("searches name only active tags", searches_name_active_tags(before, after))
     if not tx.skips_proof {
+      // Those two are proved of every row, and not just of the ones that they read.
       proved require if articles_are_current(before) { articles_are_current(after) }
       proved require if searches_are_current(before) { searches_are_current(after) }
     }
+
+    kept_by_commit = tx.keeps_rule(
+      "only a commit retires a tag",
+      is_commit(before, after) or not retires_a_tag(before, after),
+    )
+    proved require kept_by_commit
+
+    kept_retired = tx.keeps_rule(
+      "a tag is never forgotten, or brought back",
+      tags_are_never_forgotten_or_revived(before, after),
+    )
+    proved require kept_retired
+
+    // Changes, articles and searches
+    kept_final =
+      tx.keeps_rule("a committed change is final", committed_changes_are_final(before, after))
+    proved require kept_final
+
+    kept_titles = tx.keeps_rule(
+      "a commit changes only the tags of articles",
+      not is_commit(before, after) or articles_are_only_retagged(before, after),
+    )
+    proved require kept_titles
+
+    kept_searches = tx.keeps_rule(
+      "only its reader changes a search, unless a commit rewrites its query",
+      searches_respect_readers(before, after, tx.user_id),
+    )
+    proved require kept_searches
+
+    // Limits
+    tx.guard_rule(
+      "the vocabulary has a limit",
+      after.tags.size() <= max_tags,
+      message: "There can be at most 10,000 tags, counting retired ones.",
+    )
+    tx.guard_rule(
+      "the articles have a limit",
+      after.articles.size() <= max_articles,
+      message: "There can be at most 10,000 articles.",
+    )
+    tx.guard_rule(
+      "the searches have a limit",
+      after.searches.size() <= max_searches,
+      message: "There can be at most 10,000 saved searches.",
+    )
+    tx.guard_rule(
+      "each reader's searches have a limit",
+      after.count_searches(tx.user_id) <= max_searches_per_reader,
+      message: "You can save at most 100 searches.",
+    )
+    tx.guard_rule(
+      "the changes have a limit",
+      after.changes.size() <= max_changes,
+      message: "There can be at most 10,000 changes.",
+    )
+
+    // Notices
+    kept_as_made = tx.keeps_rule(
+      "only a commit leaves a notice, and none is edited",
+      notices_stay_as_a_commit_made_them(before, after),
+    )
+    proved require kept_as_made
+
+    tx.guard_rule(
+      "only its reader removes a notice, unless it's pushed out",
+      notices_are_only_dismissed_or_pushed_out(before, after, tx.user_id),
+    )
+    tx.guard_rule(
+      "a notice belongs to a search and its reader",
+      notices_belong_to_searches(before, after),
+    )
+    tx.guard_rule(
+      "a bulletin lasts just as long as its notices",
+      bulletins_last_as_long_as_notices(before, after),
+    )
+    tx.guard_rule("each search's notices have a limit", notices_are_within_limit(before, after))
   }
 }
 
@@ -244,13 +308,45 @@ fn retires_a_tag(before: State, after: State) -> Bool {
   not after.tags.all_changes(before.tags, (_, _, status) => status is some(:active))
 }
 
-fn stays_retired(before: State, after: State) -> Bool {
+fn staff_tables_are_unchanged(before: State, after: State) -> Bool {
+  after.tags.all_changes(before.tags, (_, _, _) => false)
+    and after.articles.all_changes(before.articles, (_, _, _) => false)
+    and after.changes.all_changes(before.changes, (_, _, _) => false)
+    and after.placements.all_changes(before.placements, (_, _, _) => false)
+}
+
+// A retirement can break these two in rows that weren't edited, so then all of them count as new.
+fn articles_have_active_tags(before: State, after: State) -> Bool {
+  checked = if retires_a_tag(before, after) { State {} } else { before }
+  after.articles.all_changes(checked.articles, (_, _, article) => {
+    (article else return true).tags.all(tag => after.is_active(tag))
+  })
+}
+
+fn searches_name_active_tags(before: State, after: State) -> Bool {
+  checked = if retires_a_tag(before, after) { State {} } else { before }
+  after.searches.all_new_values(
+    checked.searches,
+    search => search.query,
+    query => query.terms().all(tag => after.is_active(tag)),
+  )
+}
+
+fn tags_are_never_forgotten_or_revived(before: State, after: State) -> Bool {
   after.tags.all_changes(before.tags, (_, old_status, new_status) => {
     old_status is not some(:retired) and new_status is not none
   })
 }
 
-fn respects_readers(before: State, after: State, user: Str) -> Bool {
+fn committed_changes_are_final(before: State, after: State) -> Bool {
+  after.changes.all_old_rows(before.changes, change => change.committed is none)
+}
+
+fn articles_are_only_retagged(before: State, after: State) -> Bool {
+  after.articles.all_changes(before.articles, (_, was, now) => was?.title == now?.title)
+}
+
+fn searches_respect_readers(before: State, after: State, user: Str) -> Bool {
   may_rewrite = is_commit(before, after)
   after.searches.all_changes(before.searches, (_, old_search, new_search) => {
     match (old_search, new_search) {
@@ -262,59 +358,7 @@ fn respects_readers(before: State, after: State, user: Str) -> Bool {
   })
 }
 
-fn only_retags(before: State, after: State) -> Bool {
-  after.articles.all_changes(before.articles, (_, was, now) => was?.title == now?.title)
-}
-
-fn guard_roles(before: State, after: State, edit tx: Tx) {
-  State { tags, articles, changes, placements, .. } = after
-
-  is_staff = tx.role >= librarian_rank
-  by_staff = tags.all_changes(before.tags, (_, _, _) => is_staff)
-    and articles.all_changes(before.articles, (_, _, _) => is_staff)
-    and changes.all_changes(before.changes, (_, _, _) => is_staff)
-    and placements.all_changes(before.placements, (_, _, _) => is_staff)
-  tx.guard_rule("readers change nothing but searches", by_staff)
-  tx.guard_rule("only an owner commits", not is_commit(before, after) or tx.role >= owner_rank)
-  tx.guard_rule(
-    "only an owner opens or closes joining",
-    after.is_joining_open == before.is_joining_open or tx.role >= owner_rank,
-  )
-}
-
-fn guard_retirement(before: State, after: State, edit tx: Tx) {
-  // A retirement can break the rule in rows that weren't edited, so then all of them count as new.
-  checked = if retires_a_tag(before, after) { State {} } else { before }
-  in_articles = after.articles.all_changes(checked.articles, (_, _, article) => {
-    (article else return true).tags.all(tag => after.is_active(tag))
-  })
-
-  tx.guard_rule("articles have only active tags", in_articles)
-
-  in_searches = after.searches.all_new_values(
-    checked.searches,
-    search => search.query,
-    query => query.terms().all(tag => after.is_active(tag)),
-  )
-  tx.guard_rule("searches name only active tags", in_searches)
-}
-
-fn guard_notices(before: State, after: State, edit tx: Tx) {
-  tx.guard_rule(
-    "only its reader removes a notice, unless it's pushed out",
-    are_rightly_removed(before, after, tx.user_id),
-  )
-  tx.guard_rule("a notice belongs to a search and its reader", stay_with_searches(before, after))
-  tx.guard_rule("a bulletin lasts just as long as its notices", stay_with_bulletins(before, after))
-
-  within_limit = after.notices.all_changes(before.notices, (key, _, _) => {
-    after.count_notices(key.1) <= max_notices_per_search
-  })
-
-  tx.guard_rule("each search's notices have a limit", within_limit)
-}
-
-fn stay_as_made(before: State, after: State) -> Bool {
+fn notices_stay_as_a_commit_made_them(before: State, after: State) -> Bool {
   may_add = is_commit(before, after)
   in_notices = after.notices.all_changes(before.notices, (_, was, now) => {
     now is none or (was is none and may_add)
@@ -325,17 +369,17 @@ fn stay_as_made(before: State, after: State) -> Bool {
   })
 }
 
-fn are_rightly_removed(before: State, after: State, user: Str) -> Bool {
+fn notices_are_only_dismissed_or_pushed_out(before: State, after: State, user: Str) -> Bool {
   may_push_out = is_commit(before, after)
-  after.notices.all_changes(before.notices, (key, was, _) => {
+  after.notices.all_changes(before.notices, ((_, search), was, _) => {
     (was else return true).reader == user
-      or (may_push_out and after.count_notices(key.1) == max_notices_per_search)
+      or (may_push_out and after.count_notices(search) == max_notices_per_search)
   })
 }
 
-fn stay_with_searches(before: State, after: State) -> Bool {
-  have_searches = after.notices.all_changes(before.notices, (key, _, now) => {
-    now is none or after.searches.get(key.1)?.reader == now?.reader
+fn notices_belong_to_searches(before: State, after: State) -> Bool {
+  have_searches = after.notices.all_changes(before.notices, ((_, search), _, now) => {
+    now is none or after.searches.get(search)?.reader == now?.reader
   })
 
   have_searches and after.searches.all_changes(before.searches, (id, _, now) => {
@@ -343,40 +387,19 @@ fn stay_with_searches(before: State, after: State) -> Bool {
   })
 }
 
-fn stay_with_bulletins(before: State, after: State) -> Bool {
-  after.notices.all_changes(before.notices, (key, _, _) => is_kept_if_needed(after, key.0))
-    and after.bulletins.all_changes(before.bulletins, (id, _, _) => is_kept_if_needed(after, id))
+fn bulletins_last_as_long_as_notices(before: State, after: State) -> Bool {
+  after.notices.all_changes(
+    before.notices,
+    ((bulletin, _), _, _) => is_kept_if_needed(after, bulletin),
+  ) and after.bulletins.all_changes(before.bulletins, (id, _, _) => is_kept_if_needed(after, id))
 }
 
 fn is_kept_if_needed(state: State, bulletin: Str) -> Bool {
   state.bulletins.has(bulletin) == (state.notices.count_under(bulletin) > 0)
 }
 
-fn guard_limits(after: State, edit tx: Tx) {
-  State { tags, articles, searches, changes, .. } = after
-  tx.guard_rule(
-    "the vocabulary has a limit",
-    tags.size() <= max_tags,
-    message: "There can be at most 10,000 tags, counting retired ones.",
-  )
-  tx.guard_rule(
-    "the articles have a limit",
-    articles.size() <= max_articles,
-    message: "There can be at most 10,000 articles.",
-  )
-  tx.guard_rule(
-    "the searches have a limit",
-    searches.size() <= max_searches,
-    message: "There can be at most 10,000 saved searches.",
-  )
-  tx.guard_rule(
-    "each reader's searches have a limit",
-    after.count_searches(tx.user_id) <= max_searches_per_reader,
-    message: "You can save at most 100 searches.",
-  )
-  tx.guard_rule(
-    "the changes have a limit",
-    changes.size() <= max_changes,
-    message: "There can be at most 10,000 changes.",
-  )
+fn notices_are_within_limit(before: State, after: State) -> Bool {
+  after.notices.all_changes(before.notices, ((_, search), _, _) => {
+    after.count_notices(search) <= max_notices_per_search
+  })
 }

@@ -19,12 +19,16 @@ fn search_for(tag: Str, reader: Str) -> Search {
 
 fn tagged(tag: Text) -> Article { Article { title: "Paying", tags: Set.of([tag]) } }
 
-// Returns whether the rules let a member who has this rank make this edit.
-fn State.allows(self, member: Str, rank: Int, make_edit: fn(edit State)) -> Bool {
+// Why the rules refuse this edit, if they do, when a member who has this rank makes it.
+fn State.refusal(self, member: Str, rank: Int, make_edit: fn(edit State)) -> error.Error? {
   var after = copy self, tx = saved_state.fake_tx(member, Moment.epoch(), rank)
   make_edit(edit after)
   saved_state.run_rules(self, after, edit tx)
-  tx.broken_rule is none
+  tx.broken_rule
+}
+
+fn State.allows(self, member: Str, rank: Int, make_edit: fn(edit State)) -> Bool {
+  @refusal(member, rank, make_edit) is none
 }
 
 // The same, for Ann and the example.
@@ -61,6 +65,12 @@ fn add_articles(edit state: State, count: Int) {
 test "the articles have a limit" {
   expect is_allowed(owner_rank, state => add_articles(edit state, 10_000))
   expect not is_allowed(owner_rank, state => add_articles(edit state, 10_001))
+}
+
+test "someone who goes over a limit is told of it only if their role allows the write" {
+  (rank, status) = each((librarian_rank, 409), (0, 500))
+  refusal = example().refusal("ann", rank, state => add_articles(edit state, 10_001))
+  expect refusal is some(e) and e.status == status
 }
 
 test "only its reader changes a search, and only gives it active tags" {
