@@ -78,7 +78,7 @@ fn checked_tags(state: State, listed: [TagName], stored: Article?) -> Set<Text> 
   // An article may keep the tags that it has, since a split can take it past the limit.
   adds_no_tag = stored is some(was) and was.tags.has_all(tags)
   if listed.size > max_tags_per_article and not adds_no_tag {
-    fail error.with_field(error.bad_request("can have at most 20 tags"), "tags")
+    fail error.with_field(error.bad_request("can have at most {max_tags_per_article} tags"), "tags")
   }
 
   for tag in listed { state.require_active(tag) }

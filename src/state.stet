@@ -62,12 +62,27 @@ pub State is store.Tables
 
 pub const database = saved_state.Database<State>.new()
 
-pub const max_tags = 10_000
-pub const max_articles = 10_000
-pub const max_searches = 10_000
-pub const max_searches_per_reader = 100
+// A rule's message can't have a hole in it. So that a limit is written only once, its number is
+// read from its message when the program is built.
+data Limit { most: Int, message: Literal }
+
+fn Limit.new(message: Literal) -> Limit {
+  [most] = message.words().filter_map(word => word.replace(",", "").to_int())
+    else panic("a limit's message has just one number")
+  Limit { most, message }
+}
+
+fn Limit.guard(self, edit tx: Tx, rule: Literal, count: Int) {
+  tx.guard_rule(rule, count <= @most, message: @message)
+}
+
+const tag_limit = Limit("There can be at most 10,000 tags, counting retired ones.")
+const article_limit = Limit("There can be at most 10,000 articles.")
+const search_limit = Limit("There can be at most 10,000 saved searches.")
+const reader_search_limit = Limit("You can save at most 100 searches.")
+const change_limit = Limit("There can be at most 10,000 changes.")
+
 pub const max_notices_per_search = 5
-pub const max_changes = 10_000
 
 pub fn State.is_active(self, tag: Str) -> Bool { @tags.get(tag) is some(:active) }
 
@@ -229,31 +244,12 @@ pub State is saved_state.Stored {
     proved require kept_searches
 
     // Limits
-    tx.guard_rule(
-      "the vocabulary has a limit",
-      after.tags.size() <= max_tags,
-      message: "There can be at most 10,000 tags, counting retired ones.",
-    )
-    tx.guard_rule(
-      "the articles have a limit",
-      after.articles.size() <= max_articles,
-      message: "There can be at most 10,000 articles.",
-    )
-    tx.guard_rule(
-      "the searches have a limit",
-      after.searches.size() <= max_searches,
-      message: "There can be at most 10,000 saved searches.",
-    )
-    tx.guard_rule(
-      "each reader's searches have a limit",
-      after.count_searches(tx.user_id) <= max_searches_per_reader,
-      message: "You can save at most 100 searches.",
-    )
-    tx.guard_rule(
-      "the changes have a limit",
-      after.changes.size() <= max_changes,
-      message: "There can be at most 10,000 changes.",
-    )
+    tag_limit.guard(edit tx, "the vocabulary has a limit", after.tags.size())
+    article_limit.guard(edit tx, "the articles have a limit", after.articles.size())
+    search_limit.guard(edit tx, "the searches have a limit", after.searches.size())
+    own_searches = after.count_searches(tx.user_id)
+    reader_search_limit.guard(edit tx, "each reader's searches have a limit", own_searches)
+    change_limit.guard(edit tx, "the changes have a limit", after.changes.size())
 
     // Notices
     kept_as_made = tx.keeps_rule(

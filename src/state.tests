@@ -67,6 +67,11 @@ test "the articles have a limit" {
   expect not is_allowed(owner_rank, state => add_articles(edit state, 10_001))
 }
 
+test "a limit is the number in its message" {
+  expect Limit("There can be at most 10,000 tags, counting retired ones.").most == 10_000
+  expect Limit("You can save at most 100 searches.").most == 100
+}
+
 test "someone who goes over a limit is told of it only if their role allows the write" {
   (rank, status) = each((librarian_rank, 409), (0, 500))
   refusal = example().refusal("ann", rank, state => add_articles(edit state, 10_001))

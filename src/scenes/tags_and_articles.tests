@@ -46,6 +46,16 @@ test "staff keep articles, whose tags have to be in the vocabulary" {
   })
 }
 
+test "an article is sent with at most 20 tags" {
+  with_server(() => {
+    (olive, tags) = (log_in_as_owner(), List.filled_by(21, i => "t{i}"))
+    add_tags(olive, tags.join(" "))
+    expect put_article(olive, "pay", "Paying", tags[..20].join(" ")).status() == 201
+    refused = put_article(olive, "pay", "Paying", tags.join(" "))
+    expect refused.status() == 400 and refused.contains("can have at most 20 tags")
+  })
+}
+
 test "a retired tag can't get back in" {
   with_server(() => {
     HelpCenter { lee, ann, change, .. } = set_up_help_center()
