@@ -7,7 +7,7 @@ import server/http { Anyone, NoLimit, Request, Response, SignedIn }
 import server/members
 import server/rules
 import server/verbs { Verbs }
-import ./access { Owner, Role }
+import ./access { Owner, Role, role_now }
 import ./paging { Page, Wanted }
 import ./state { database, State }
 
@@ -65,10 +65,9 @@ fn leave(caller: SignedIn<Text>, request: Request) -> Response {
   })
 }
 
-// So that there's always an owner, as in `set_role`. This reads the stored role, because
-// `caller.role` and `tx.role` both date from the request's headers.
+// So that there's always an owner, as in `set_role`.
 fn require_not_owner(everyone: members.Members, id: Str) {
-  if everyone.get(id) is some(member) and member.role >= access.owner_rank {
+  if role_now(everyone, id) is :owner {
     fail error.conflict("another owner has to remove you, or change your role", code: "own_account")
   }
 }

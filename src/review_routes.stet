@@ -3,7 +3,7 @@ import error
 import json { Json }
 import server/http { Request, Response, Staff }
 import server/verbs { Verbs }
-import ./access { Owner, Role, role_of }
+import ./access { Owner, role_now }
 import ./change_routes
 import ./fingerprint { fingerprint }
 import ./notice
@@ -12,7 +12,7 @@ import ./report { ArticleReport, SearchReport, Totals }
 import ./restructure
 import ./state { database }
 import ./stored_trial { new_tags, try_change }
-import ./trial_pages { TrialPage, page_of_articles, page_of_searches }
+import ./trial_pages { SearchList, TrialPage, page_of_articles, page_of_searches }
 
 pub const max_trial_memory = 1 << 30
 
@@ -65,53 +65,32 @@ fn commit(owner: Owner, request: Request, id: Str, approval: Approval) -> Respon
   })
 }
 
-// `staff.role` dates from the request's headers, and the caller may have been demoted or removed
-// while they sent the rest.
-fn role_now(staff: Staff<Text>) -> Role {
-  member = database.members().get(staff.id) else return :reader
-  role_of(member.role)
+type SearchPage = TrialPage<SearchReport>
+type ArticlePage = TrialPage<ArticleReport>
+
+fn list_affected(staff: Staff<Text>, request: Request, id: Str, wanted: Wanted) -> SearchPage {
+  list_searches(:affected, staff, request, id, wanted)
 }
 
-fn list_affected(
+fn list_rewritten(staff: Staff<Text>, request: Request, id: Str, wanted: Wanted) -> SearchPage {
+  list_searches(:rewritten, staff, request, id, wanted)
+}
+
+fn list_searches(
+  list: SearchList,
   staff: Staff<Text>,
   request: Request,
   id: Str,
   wanted: Wanted,
-) -> TrialPage<SearchReport> {
-  viewer = role_now(staff)
-  database.read(
-    request,
-    state => page_of_searches(try_change(state, id), :affected, wanted, viewer),
-  )
+) -> SearchPage {
+  viewer = role_now(database.members(), staff.id)
+  database.read(request, state => page_of_searches(try_change(state, id), list, wanted, viewer))
 }
 
-fn list_rewritten(
-  staff: Staff<Text>,
-  request: Request,
-  id: Str,
-  wanted: Wanted,
-) -> TrialPage<SearchReport> {
-  viewer = role_now(staff)
-  database.read(
-    request,
-    state => page_of_searches(try_change(state, id), :rewritten, wanted, viewer),
-  )
-}
-
-fn list_retagged(
-  _: Staff<Text>,
-  request: Request,
-  id: Str,
-  wanted: Wanted,
-) -> TrialPage<ArticleReport> {
+fn list_retagged(_: Staff<Text>, request: Request, id: Str, wanted: Wanted) -> ArticlePage {
   database.read(request, state => page_of_articles(try_change(state, id), :retagged, wanted))
 }
 
-fn list_unplaced(
-  _: Staff<Text>,
-  request: Request,
-  id: Str,
-  wanted: Wanted,
-) -> TrialPage<ArticleReport> {
+fn list_unplaced(_: Staff<Text>, request: Request, id: Str, wanted: Wanted) -> ArticlePage {
   database.read(request, state => page_of_articles(try_change(state, id), :unplaced, wanted))
 }
