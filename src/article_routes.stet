@@ -4,7 +4,7 @@ import json { Json }
 import server/http { Request, Response, SignedIn, Staff }
 import server/verbs { Verbs }
 import ./article { Article, ArticleId }
-import ./paging { Page, Wanted }
+import ./paging { Page, Wanted, page_of }
 import ./state { database, State }
 import ./tag { TagName }
 
@@ -23,8 +23,8 @@ pub fn view(id: Str, article: Article) -> ArticleView {
 
 fn list(_: SignedIn<Text>, request: Request, wanted: Wanted) -> Page<ArticleView> {
   database.read(request, state => {
-    page = state.articles.all().page(wanted.from, wanted.limit, (id, article) => view(id, article))
-    Page { items: page.items, next: page.next }
+    rows = state.articles.all()
+    page_of(rows.page(wanted.from, wanted.limit, (id, article) => view(id, article)))
   })
 }
 

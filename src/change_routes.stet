@@ -4,7 +4,7 @@ import json { Json }
 import server/http { Created, Reply, Request, Response, Staff }
 import server/verbs { Verbs }
 import ./change { Change, Receipt }
-import ./paging { Page, Wanted }
+import ./paging { Page, Wanted, page_of }
 import ./revision
 import ./state { database }
 import ./steps { Step }
@@ -32,8 +32,7 @@ pub fn view(id: Str, change: Change) -> ChangeView {
 fn list(_: Staff<Text>, request: Request, wanted: Wanted) -> Page<ChangeView> {
   database.read(request, state => {
     newest_first = state.changes.all().reversed()
-    page = newest_first.page(wanted.from, wanted.limit, (id, change) => view(id, change))
-    Page { items: page.items, next: page.next }
+    page_of(newest_first.page(wanted.from, wanted.limit, (id, change) => view(id, change)))
   })
 }
 

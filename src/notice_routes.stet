@@ -5,7 +5,7 @@ import server/http { Request, Response, SignedIn }
 import server/verbs { Verbs }
 import ./cause { Cause }
 import ./notice { Bulletin, Notice, NoticeKey, id_of, key_of, lists }
-import ./paging { Page, Wanted }
+import ./paging { Page, Wanted, page_of }
 import ./search_routes { own_search }
 import ./state { database, State }
 
@@ -44,14 +44,16 @@ pub data NoticeView is Json {
 }
 
 fn bulletin_for(state: State, key: NoticeKey) -> Frozen<Bulletin> {
-  state.bulletins.get(key.0) else panic("a bulletin lasts as long as its notices")
+  (bulletin_id, _) = key
+  state.bulletins.get(bulletin_id) else panic("a bulletin lasts as long as its notices")
 }
 
 fn view(state: State, key: NoticeKey, notice: Notice) -> NoticeView {
+  (_, search) = key
   bulletin = bulletin_for(state, key)
   NoticeView {
     id: id_of(key),
-    search: key.1,
+    search,
     at: bulletin.at,
     name: notice.name,
     before: notice.before,
@@ -69,8 +71,7 @@ fn list(caller: SignedIn<Text>, request: Request, wanted: Wanted) -> Page<Notice
 // The store ends a page early once its items are large.
 fn own_notices(state: State, reader: Str, wanted: Wanted) -> Page<NoticeView> {
   rows = state.notices.all_with_key(it => it.reader, reader)
-  page = rows.page(wanted.from, wanted.limit, (key, notice) => view(state, key, notice))
-  Page { items: page.items, next: page.next }
+  page_of(rows.page(wanted.from, wanted.limit, (key, notice) => view(state, key, notice)))
 }
 
 fn list_for_search(
@@ -87,8 +88,7 @@ fn notices_of_search(state: State, reader: Str, id: Str, wanted: Wanted) -> Page
 
   _ = own_search(state, reader, id)
   rows = state.notices.all_with_key(it => it.search, id)
-  page = rows.page(wanted.from, wanted.limit, (key, notice) => view(state, key, notice))
-  Page { items: page.items, next: page.next }
+  page_of(rows.page(wanted.from, wanted.limit, (key, notice) => view(state, key, notice)))
 }
 
 fn show(caller: SignedIn<Text>, request: Request, id: Str) -> NoticeView {
@@ -102,7 +102,7 @@ fn show(caller: SignedIn<Text>, request: Request, id: Str) -> NoticeView {
 data ArticleName { id: Text, title: Text? }
 ArticleName is Json { writes_null = true }
 
-type ArticleList = gained | lost
+type GainsOrLosses = gained | lost
 
 fn list_gained(
   caller: SignedIn<Text>,
@@ -110,7 +110,7 @@ fn list_gained(
   id: Str,
   wanted: Wanted,
 ) -> Page<ArticleName> {
-  database.read(request, state => page_of_articles(state, caller.id, id, :gained, wanted))
+  database.read(request, state => page_of_gains_or_losses(state, caller.id, id, :gained, wanted))
 }
 
 fn list_lost(
@@ -119,15 +119,15 @@ fn list_lost(
   id: Str,
   wanted: Wanted,
 ) -> Page<ArticleName> {
-  database.read(request, state => page_of_articles(state, caller.id, id, :lost, wanted))
+  database.read(request, state => page_of_gains_or_losses(state, caller.id, id, :lost, wanted))
 }
 
 // `next` is the id of the page's last item.
-fn page_of_articles(
+fn page_of_gains_or_losses(
   state: State,
   reader: Str,
   id: Str,
-  list: ArticleList,
+  list: GainsOrLosses,
   wanted: Wanted,
 ) -> Page<ArticleName> {
   claim if succeeds {

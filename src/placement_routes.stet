@@ -3,7 +3,7 @@ import error
 import json { Json }
 import server/http { Request, Response, Staff }
 import server/verbs { Verbs }
-import ./paging { Page, Wanted }
+import ./paging { Page, Wanted, page_of }
 import ./placement { splits_in }
 import ./refusals
 import ./state { database }
@@ -30,7 +30,7 @@ fn list(_: Staff<Text>, request: Request, id: Str, wanted: Wanted) -> Page<Place
       PlacementsView { article, into: Map.of_pairs(into) }
     })
 
-    Page { items: page.items, next: page.next }
+    page_of(page)
   })
 }
 

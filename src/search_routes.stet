@@ -4,7 +4,7 @@ import json { Json }
 import server/http { Created, Reply, Request, Response, SignedIn }
 import server/verbs { Verbs }
 import ./article_routes { ArticleView }
-import ./paging { Page, Wanted }
+import ./paging { Page, Wanted, page_of }
 import ./query { Query, holds }
 import ./refusals
 import ./search { Search }
@@ -106,7 +106,7 @@ fn results(articles: Articles, search: Search, wanted: Wanted) -> Page<ArticleVi
     if search.query.matches(article.tags) { article_routes.view(id, article) } else { none }
   })
 
-  Page { items: page.items, next: page.next }
+  page_of(page)
 }
 
 type SearchName = Text where 1 <= it.size <= 200, "must be 1 to 200 bytes"
