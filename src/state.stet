@@ -72,10 +72,6 @@ fn Limit.new(message: Literal) -> Limit {
   Limit { most, message }
 }
 
-fn Limit.guard(self, edit tx: Tx, rule: Literal, count: Int) {
-  tx.guard_rule(rule, count <= @most, message: @message)
-}
-
 const tag_limit = Limit("There can be at most 10,000 tags, counting retired ones.")
 const article_limit = Limit("There can be at most 10,000 articles.")
 const search_limit = Limit("There can be at most 10,000 saved searches.")
@@ -244,12 +240,31 @@ pub State is saved_state.Stored {
     proved require kept_searches
 
     // Limits
-    tag_limit.guard(edit tx, "the vocabulary has a limit", after.tags.size())
-    article_limit.guard(edit tx, "the articles have a limit", after.articles.size())
-    search_limit.guard(edit tx, "the searches have a limit", after.searches.size())
-    own_searches = after.count_searches(tx.user_id)
-    reader_search_limit.guard(edit tx, "each reader's searches have a limit", own_searches)
-    change_limit.guard(edit tx, "the changes have a limit", after.changes.size())
+    tx.guard_rule(
+      "the vocabulary has a limit",
+      after.tags.size() <= tag_limit.most,
+      message: tag_limit.message,
+    )
+    tx.guard_rule(
+      "the articles have a limit",
+      after.articles.size() <= article_limit.most,
+      message: article_limit.message,
+    )
+    tx.guard_rule(
+      "the searches have a limit",
+      after.searches.size() <= search_limit.most,
+      message: search_limit.message,
+    )
+    tx.guard_rule(
+      "each reader's searches have a limit",
+      after.count_searches(tx.user_id) <= reader_search_limit.most,
+      message: reader_search_limit.message,
+    )
+    tx.guard_rule(
+      "the changes have a limit",
+      after.changes.size() <= change_limit.most,
+      message: change_limit.message,
+    )
 
     // Notices
     kept_as_made = tx.keeps_rule(
