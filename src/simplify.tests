@@ -40,6 +40,20 @@ test "a group stays if it only shares some parts, or is under a `not`" {
   expect simple(text) == text
 }
 
+test "a group goes for holding a `not` that's beside it only if that's written just the same" {
+  expect simple("not (a or b) and (not (a or b) or c)") == "not (a or b)"
+  reordered = "not (a or b) and (not (b or a) or c)"
+  expect simple(reordered) == reordered
+
+  // That `not` counts even though it's dropped itself.
+  expect simple("not (a or b) and not (b or a) and (not (b or a) or c)") == "not (a or b)"
+}
+
+test "a group that has gone for holding a part beside it takes no other group with it" {
+  expect simple("not (a or b) and (not (a or b) or c) and (not (b or a) or c or d)")
+    == "not (a or b) and (not (b or a) or c or d)"
+}
+
 test "a simple query is left as it was written" {
   text = each("b or a", "not (a or b) and c", "(a and b) or (a and c)")
   expect simple(text) == text
