@@ -53,11 +53,11 @@ fn joined(join: Join, parts: [Query]) -> Query {
   flat = flattened(join, parts)
   if is_decided(join, flat) { return :group(opposite(join), []) }
 
-  kept = without_redundant(join, without_absorbed(join, flat))
+  kept = needed_parts(join, flat)
   if kept is [only] { only } else { :group(join, kept) }
 }
 
-// `a and (b and a) and true` becomes `a and b`.
+// Lists each member once, so `a and (b and a) and true` becomes `a and b`.
 fn flattened(join: Join, parts: [Query]) -> List<Query> {
   claim every terms: Set<Text> {
     group_holds(join, result, terms) == group_holds(join, parts, terms)
@@ -67,7 +67,15 @@ fn flattened(join: Join, parts: [Query]) -> List<Query> {
     if group_mentions(result, term) { group_mentions(parts, term) }
   }
 
-  without_repeats(parts.flat_map(part => members(join, part)))
+  listed = parts.flat_map(part => members(join, part))
+  var flat = List<Query>()
+  for member in listed {
+    if not flat.has(member) { flat.push(member) }
+  }
+
+  prove every member in flat { listed.has(member) }
+  prove every member in listed { flat.has(member) }
+  flat
 }
 
 fn members(join: Join, part: Query) -> List<Query> {
@@ -75,18 +83,6 @@ fn members(join: Join, part: Query) -> List<Query> {
   claim every term: Text { group_mentions(result, term) == mentions(part, term) }
 
   if part is :group(inner_join, inner) and inner_join == join { inner } else { [part] }
-}
-
-fn without_repeats(parts: [Query]) -> List<Query> {
-  claim every part in result { parts.has(part) }
-  claim every part in parts { result.has(part) }
-
-  var distinct = List<Query>()
-  for part in parts {
-    if not distinct.has(part) { distinct.push(part) }
-  }
-
-  distinct
 }
 
 // `a and false` and `a and not a` match nothing, and their opposites match everything.
@@ -102,37 +98,40 @@ fn is_decided(join: Join, parts: [Query]) -> Bool {
   })
 }
 
-// `a and (a or b)` and `a or (a and b)` both become `a`.
-fn without_absorbed(join: Join, parts: [Query]) -> List<Query> {
+// Drops the parts that others beside them make needless. No two are written the same, so every tag
+// is needed, and a `not` and a group each have their own test.
+fn needed_parts(join: Join, parts: [Query]) -> List<Query> {
   claim every terms: Set<Text> {
     group_holds(join, result, terms) == group_holds(join, parts, terms)
   }
 
   claim every part in result { parts.has(part) }
 
-  parts.filter(part => not is_absorbed(join, part, parts))
-}
-
-fn is_absorbed(join: Join, part: Query, siblings: [Query]) -> Bool {
-  part is :group(inner_join, inner)
-    and inner_join != join
-    and inner.any(member => member is not :group(_, _) and siblings.has(member))
-}
-
-// `(a or b) and (b or a or c)` becomes `a or b`. Of two parts that are alike, the first stays.
-fn without_redundant(join: Join, take parts: List<Query>) -> List<Query> {
-  claim every terms: Set<Text> {
-    group_holds(join, result, terms) == group_holds(join, old parts, terms)
-  }
-
-  claim every part in result { (old parts).has(part) }
-
   var kept = List<Query>()
-  for part in take parts {
-    // Tags are the commonest parts, and their repeats have already gone.
-    if part is not :term(_) {
-      if kept.any(other => is_redundant(join, part, other)) { continue }
-      kept.retain(other => not is_redundant(join, other, part))
+  for done, part in parts {
+    invariant every each in kept { parts.has(each) }
+
+    // If none of the kept parts decides the group, then nor does one that was dropped for them.
+    invariant every terms: Set<Text> {
+      if every each in kept { holds(each, terms) == (join is :all_of) } {
+        every i in 0..done {
+          holds(parts[i], terms) == (join is :all_of) or has_a_lone_sibling(join, parts[i], parts)
+        }
+      }
+    }
+
+    match part {
+      :term(_) => {}
+      // `not (a or b) and not (b or a)` becomes `not (a or b)`.
+      :negated(_) => if kept.any(other => is_alike(part, other)) { continue }
+      :group(_, _) => {
+        // This comes first, so a group that it drops is never a reason to drop another.
+        if has_a_lone_sibling(join, part, parts) { continue }
+
+        // Of two groups with the same parts, the first stays.
+        if kept.any(other => has_all_parts_of(join, part, other)) { continue }
+        kept.retain(other => not has_all_parts_of(join, other, part))
+      }
     }
 
     kept.push(part)
@@ -141,20 +140,28 @@ fn without_redundant(join: Join, take parts: List<Query>) -> List<Query> {
   kept
 }
 
-fn is_redundant(join: Join, part: Query, sibling: Query) -> Bool {
+// Whether a group has a tag or a `not` that's also beside it, written just the same. So
+// `a and (a or b)` and `a or (a and b)` both become `a`.
+fn has_a_lone_sibling(join: Join, group: Query, siblings: [Query]) -> Bool {
+  group is :group(kind, own)
+    and kind != join
+    and own.any(member => member is not :group(_, _) and siblings.has(member))
+}
+
+// Whether a group has all the parts of another beside it, in any order. So
+// `(a or b) and (b or a or c)` becomes `a or b`.
+fn has_all_parts_of(join: Join, group: Query, sibling: Query) -> Bool {
   claim if result {
     every terms: Set<Text> {
-      holds(part, terms) == holds(sibling, terms) or holds(part, terms) == (join is :all_of)
+      holds(group, terms) == holds(sibling, terms) or holds(group, terms) == (join is :all_of)
     }
   }
 
-  if part is :group(kind, own) and sibling is :group(other_kind, theirs) {
-    kind != join
-      and kind == other_kind
-      and theirs.all(wanted => own.any(member => is_alike(member, wanted)))
-  } else {
-    is_alike(part, sibling)
-  }
+  group is :group(kind, own)
+    and sibling is :group(other_kind, theirs)
+    and kind != join
+    and kind == other_kind
+    and theirs.all(wanted => own.any(member => is_alike(member, wanted)))
 }
 
 // Whether two simple queries differ only in the order of their groups' parts.
