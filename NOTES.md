@@ -31,34 +31,28 @@
   nothing may lead to a tag that the change retires.
 - A merge or a split may lead to a new name or to an active tag. A split may keep the old name for
   one half. New names join the vocabulary at the commit, even if no article takes them.
-- A retired name is never used again.
 - Several changes may be open. One that names a tag which has since been retired has to be revised.
 - Any librarian may revise any open change. Its author stays whoever submitted it, and a revision
   that sends no note leaves it with an empty one.
 - An owner may commit their own change.
+- A commit's notices mustn't be what makes it too large to write.
 - A committed change keeps its steps, who committed it, when, and its totals.
 
 ### Splits and placements
 - A condition sees the tags that the article had before the change.
-- An article that matches both sides of a split takes both halves. Until one that matches neither is
-  placed, the trial shows it with neither half.
-- A placement overrules the conditions. It lasts until its article or change is deleted, or a
-  revision with `drop_placements` can't keep it. While its article doesn't have the split tag, it's
-  still listed, but does nothing.
+- Until an article is placed, the trial shows it with neither half.
+- A placement lasts until its article or change is deleted, or a revision with `drop_placements`
+  can't keep it. While its article doesn't have the split tag, it's still listed, but does nothing.
 - A placement is one article's choice in one split, so `placements_lost` may count an article
   several times.
 - Two placements that meet in one split and agree become one, and neither counts as lost. If the
   split has the halves of only one of them, they disagree, and both are lost.
-- A placement follows its split's tag through merges, but not its halves' names. So if another
-  commit renames a half, the placements in that half can't stay.
 
 ### Rewritten searches
 - A search is rewritten and simplified only if it names a tag that's merged, split or retired.
 - A search takes the reading that gains and loses the fewest articles in total. A tie goes to the
   one that puts no tag on every article, then to the one that puts all of them there, then to the
   one that puts the fewest, and then to the one whose sorted list of those tags comes first.
-- A reading that puts a tag on every article may leave a longer query than `true` that matches
-  everything.
 - A group under a `not` is dropped as a repeat only if an earlier `not` beside it has just the same
   parts, in any order.
 
@@ -88,13 +82,7 @@
 - Ten minutes after logging in, a member has to send `{password}` to delete their account.
 
 ### What may be sent
-- A tag's name is 1 to 40 of a-z, 0-9, `-` and `_`, and not a keyword of queries. An article's id is
-  1 to 80 letters, digits, `-` and `_`.
-- An article is sent with at most 20 tags and a title of 300 bytes. A query is sent with at most 64
-  words and 2,000 bytes, nested 64 deep. A split may take either past its limit. The article may
-  then be sent with any of the tags that it has, and the search with its query just as it's shown,
-  in a request of up to 64 KiB. Any other edit has to fit the limits.
+- An article that a split has taken past its limit may be sent with any of the tags that it has, and
+  such a search with its query just as it's shown, in a request of up to 64 KiB. Any other edit has
+  to fit the limits.
 - `tags` or `query` may be left out of a `PUT`, but a null gets 400.
-- A reader has at most 100 searches. A change is at most 256 KiB as it's sent.
-- A change that would make over 10,000 tags, counting retired ones, or write over 1 GiB, is refused
-  only at its commit. Its notices mustn't be what makes it too large.
