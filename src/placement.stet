@@ -24,7 +24,7 @@ pub fn splits_in(steps: [Step]) -> Splits {
   splits
 }
 
-pub spec fn is_placed_in(half: Str, side: Side, halves: HalfNames) -> Bool {
+spec fn is_placed_in(half: Str, side: Side, halves: HalfNames) -> Bool {
   (half == halves.first and side is not :second) or (half == halves.second and side is not :first)
 }
 
@@ -39,7 +39,7 @@ pub fn HalfNames.names_of(self, side: Side) -> List<Text> {
 }
 
 // The side that has just these names, in any order, if there is one.
-pub fn HalfNames.side_of(self, names: [Text]) -> Side? {
+pub fn HalfNames.side_of(self, names: [Str]) -> Side? {
   claim if result is some(side) {
     every half: Text { names.has(half) == is_placed_in(half, side, self) }
   }
@@ -50,6 +50,24 @@ pub fn HalfNames.side_of(self, names: [Text]) -> Side? {
     (false, true) => :second
     (true, true) => :both
     (false, false) => none
+  }
+}
+
+pub spec fn has_same_halves(side: Side, halves: HalfNames, other: Side, others: HalfNames) -> Bool {
+  every half: Text {
+    is_placed_in(half, side, halves) == is_placed_in(half, other, others)
+  }
+}
+
+// The side that has the names which `side` of `others` has, if there is one. A revision asks this
+// of every placement, so it doesn't copy them as `names_of` would.
+pub fn HalfNames.same_side(self, side: Side, others: HalfNames) -> Side? {
+  claim if result is some(same) { has_same_halves(side, others, same, self) }
+
+  match side {
+    :first => @side_of([others.first])
+    :second => @side_of([others.second])
+    :both => @side_of([others.first, others.second])
   }
 }
 

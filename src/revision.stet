@@ -1,7 +1,7 @@
 // Revises a change, and carries its placements over to the new steps.
 import error
 import ./change { Change }
-import ./placement { HalfNames, Placements, Side, Splits, is_placed_in, splits_in }
+import ./placement { Placements, Splits, has_same_halves, splits_in }
 import ./state { State }
 
 // The splits of a change before and after a revision. `heirs` leads from a tag to the split in
@@ -87,12 +87,6 @@ spec fn is_carried_over(
   is_as_chosen(revision, was, now) and (may_drop or loses_none(revision, was, now))
 }
 
-spec fn has_same_halves(side: Side, halves: HalfNames, other: Side, others: HalfNames) -> Bool {
-  every half: Text {
-    is_placed_in(half, side, halves) == is_placed_in(half, other, others)
-  }
-}
-
 // Whether each of an article's placements comes from one that it had, and has the same halves as
 // all that it comes from.
 spec fn is_as_chosen(revision: Revision, was: Placements, now: Placements) -> Bool {
@@ -153,9 +147,6 @@ fn committed_merges(state: State) -> Map<Text, List<Text>> {
 // What a revision makes of one article's placements. `lost` is how many of them can't stay.
 data Carried { kept: Placements, lost: Size, is_changed: Bool }
 
-// What becomes of the placements that an article brings to one of the revised splits.
-type Verdict = stays(Side) | lost
-
 // An article stays placed in a split only if all of its placements that meet there come to one
 // side.
 fn Revision.carry_over(self, placed: Placements) -> Carried {
@@ -163,43 +154,32 @@ fn Revision.carry_over(self, placed: Placements) -> Carried {
   claim if result.lost == 0 { loses_none(self, placed, result.kept) }
   claim result.is_changed == (result.kept != placed)
 
-  var verdicts = Map<Text, Verdict>()
+  var kept = Placements(), lost_splits = Set<Text>()
   for tag, side in placed {
-    invariant every heir, _ in verdicts {
+    invariant every heir, _ in kept {
       any from, _ in placed { @heirs.get(from) == some(heir) }
     }
 
     invariant every from, chosen in placed {
-      if not _rest.has(from) and @heirs.get(from) is some(heir) {
-        verdicts.get(heir) is some(so_far)
+      if not _rest.has(from) and @heirs.get(from) is some(heir) and not lost_splits.has(heir) {
+        kept.get(heir) is some(agreed)
           and @before.get(from) is some(old_halves)
           and @after.get(heir) is some(new_halves)
-          and (so_far is :lost
-            or (so_far is :stays(agreed)
-              and has_same_halves(chosen, old_halves, agreed, new_halves)))
+          and has_same_halves(chosen, old_halves, agreed, new_halves)
       }
     }
 
     heir = @heirs.get(tag) else continue
     was = @before.get(tag) else panic("a placement goes when its split does")
     now = @after.get(heir) else panic("only a split's tag is an heir")
-    verdict: Verdict = if now.side_of(was.names_of(side)) is some(same) {
-      :stays(same)
+    if now.same_side(side, was) is some(same) and (kept.get(heir) else same) == same {
+      kept[heir] = same
     } else {
-      :lost
+      lost_splits.add(heir)
     }
-
-    disagrees = verdicts.get(heir) is some(other) and other != verdict
-    verdicts[heir] = if disagrees { :lost } else { verdict }
   }
 
-  var kept = Placements()
-  for heir, verdict in verdicts {
-    invariant every tag, side in kept { verdicts.get(tag) == some(:stays(side)) }
-
-    if verdict is :stays(side) { kept[heir] = side }
-  }
-
+  kept.retain((heir, _) => not lost_splits.has(heir))
   lost = placed.count((tag, _) => not (@heirs.get(tag) is some(heir) and kept.has(heir)))
   is_changed = kept != placed
   Carried { kept, lost, is_changed }
