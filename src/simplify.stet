@@ -10,7 +10,16 @@ pub fn simplify(query: Query) -> Query {
   match query {
     :term(_) => query
     :negated(inner) => negation(simplify(inner))
-    :group(join, parts) => joined(join, parts.map(part => simplify(part)))
+    :group(join, parts) => {
+      simple = parts.map(part => simplify(part))
+
+      // Without this step, the first claim takes a long search.
+      prove every terms: Set<Text> {
+        every i, part in parts { holds(simple[i], terms) == holds(part, terms) }
+      }
+
+      joined(join, simple)
+    }
   }
 }
 
